@@ -1,0 +1,17 @@
+# Notes
+
+## Open questions
+- SPEC.md doesn't say what happens to rock whose grade is in no band. Here the bands are given as
+  cut-offs, so they cover 0 to 100% with no gap or overlap, and there is no such rock.
+- SPEC.md doesn't say how air is stored. Here it's a leaf of density 0, and never a missing child,
+  so a link that was wiped to zero can't pass for air.
+
+## Rules that must always hold
+1. All the rock is counted exactly once: the table's parts, with the rock above and below the
+   benches, add up to the model's mass.
+2. A cell that straddles a bench elevation is split in proportion to its height on each side.
+3. Rock is listed under the band that its grade is in, and an average grade is weighted by mass.
+4. A file whose links share a node, loop back or point out of range never gives a table. It's
+   refused with the fault's position.
+5. A sound file is never refused, and no file crashes or hangs the command.
+6. My model files are never changed or overwritten.
