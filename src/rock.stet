@@ -1,0 +1,49 @@
+// The rock's quantities. They're all whole numbers of small units, so nothing is rounded until it's
+// printed.
+
+// The longest edge of a cube, in millimetres. At 1,000 km, the densest and richest cube still has
+// an Amount that fits in an i128.
+pub const max_edge = 1_000_000_000
+
+// The grade of pure mineral, in parts per million.
+pub const pure_grade = 1_000_000
+
+pub type Edge = u32 where 1 <= it <= max_edge  // millimetres
+pub type Grade = u32 where it <= pure_grade    // parts per million, by mass
+
+// Density is in kilograms per cubic metre. Air has a density of 0.
+pub data Rock { density: u16, grade: Grade }
+
+// A cube of one kind of rock. `bottom` is an elevation in millimetres. Benches are horizontal, so
+// where the cube is on the map doesn't matter.
+pub data Cell { bottom: i32, edge: Edge, rock: Rock }
+
+pub fn Cell.top(self) -> Int { Int(@bottom) + @edge }
+
+// Some rock. Its mass is in micrograms, which is cubic millimetres times kilograms per cubic metre.
+// `mineral` is mass times grade, which is the useful mineral in picograms.
+pub data Amount { mass: i128 = 0, mineral: i128 = 0 }
+
+// Returns the rock in a horizontal slab of the cell that is `height` millimetres thick.
+pub fn Cell.slab(self, height: Int) -> Amount {
+  require 0 <= height <= @edge
+  claim result.mass == @edge * @edge * height * @rock.density
+  claim result.mineral == result.mass * @rock.grade
+
+  area: Int = @edge * @edge
+  mass = i128(area) * height * @rock.density
+  Amount { mass, mineral: mass * @rock.grade }
+}
+
+pub fn Amount.plus(self, other: Amount) -> Amount {
+  Amount { mass: @mass + other.mass, mineral: @mineral + other.mineral }
+}
+
+// Returns the mass-weighted average grade, to the nearest part per million, or none for no rock.
+pub fn Amount.average_grade(self) -> i128? {
+  claim (result is none) == (@mass == 0)
+  claim if result is some(grade) and @mass > 0 { -@mass <= 2 * (grade * @mass - @mineral) <= @mass }
+
+  if @mass == 0 { return none }
+  @mineral.div_round(@mass, :half_up) else panic("a mass is never negative")
+}
