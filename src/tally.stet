@@ -1,10 +1,8 @@
 // Adds up cells by layer and grade band. The layers are the intervals between the bench elevations,
 // so the first is below the benches and the last is above them.
 import ./cuts { Cuts }
+import ./plan { Plan }
 import ./rock { Amount, Cell }
-
-// Elevations are in millimetres, and cut-offs in parts per million.
-pub data Plan { elevations: Cuts, cutoffs: Cuts }
 
 // Returns the rock in each band and layer, as `result[band][layer]`.
 pub fn tally(cells: [Cell], plan: Plan) -> List<List<Amount>> {

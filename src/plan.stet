@@ -1,0 +1,71 @@
+// The benches and grade bands that the planner asks for.
+import ./cuts { Cuts }
+import ./rock { pure_grade }
+
+pub type Metres = Decimal(3)   // Its units are millimetres.
+pub type Percent = Decimal(4)  // Its units are parts per million.
+
+// Elevations are in millimetres, and cut-offs in parts per million.
+pub data Plan { elevations: Cuts, cutoffs: Cuts }
+
+pub data BadPlan { message: Text }
+
+// Each argument is a list of numbers with commas between them, in any order.
+pub fn Plan.parse(benches: Str, bands: Str) -> Plan {
+  Plan { elevations: parse_elevations(benches), cutoffs: parse_cutoffs(bands) }
+}
+
+fn parse_elevations(list: Str) -> Cuts {
+  var points = List<Int>()
+  for word in list.split(',') {
+    metres = Metres.read(word.trim()) else fail BadPlan {
+      message: "--benches: \"{word}\" isn't an elevation in metres, with up to 3 decimal places",
+    }
+
+    points.push(metres.units)
+  }
+
+  if points.size < 2 {
+    fail BadPlan { message: "--benches needs at least two elevations, a bench's floor and its top" }
+  }
+
+  Cuts(points) catch e {
+    fail BadPlan { message: "--benches has {metres_text(e.point)} twice" }
+  }
+}
+
+fn parse_cutoffs(list: Str) -> Cuts {
+  var points = List<Int>()
+  for word in list.split(',') {
+    if Percent.read(word.trim()) is some(percent) and 0 <= percent <= 100 {
+      // The bands always run from 0 to 100%, so naming either end cuts nothing.
+      if 0 < percent < 100 { points.push(percent.units) }
+    } else {
+      fail BadPlan {
+        message: "--bands: \"{word}\" isn't a percentage from 0 to 100, with up to 4 decimal places",
+      }
+    }
+  }
+
+  Cuts(points) catch e {
+    fail BadPlan { message: "--bands has {percent_text(e.point)} twice" }
+  }
+}
+
+// Returns a layer's floor and ceiling. The layers outside the benches have only one of them.
+pub fn Plan.layer_limits(self, layer: Int) -> (Int?, Int?) {
+  (@elevations.points.get(layer - 1), @elevations.points.get(layer))
+}
+
+// Returns the grades that a band runs from and to.
+pub fn Plan.band_limits(self, band: Int) -> (Int, Int) {
+  (@cutoffs.points.get(band - 1) else 0, @cutoffs.points.get(band) else pure_grade)
+}
+
+pub fn metres_text(millimetres: Int) -> Text {
+  Metres.units(millimetres).text().without_trailing_zeros()
+}
+
+pub fn percent_text(parts_per_million: Int) -> Text {
+  Percent.units(parts_per_million).text().without_trailing_zeros()
+}
