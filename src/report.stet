@@ -1,0 +1,69 @@
+// Lays out a tally for the planner to read. Totals are added up exactly, and rounded only here.
+import unicode
+import ./plan { Percent, Plan, metres_text, percent_text }
+import ./rock { Amount }
+
+const micrograms_per_kilogram = 1_000_000_000
+
+// `bands` is a tally, as `bands[band][layer]`. The benches are listed from the top down, in the
+// order that they're dug.
+pub fn as_table(bands: [List<Amount>], plan: Plan) -> Text {
+  above = plan.elevations.interval_count() - 1
+  var rows: List<List<Text>> = [["Bench (m)", "Band (%)", "Tonnes", "Grade (%)"]]
+  for bench in reverse 1..above {
+    rows.append(section(layer_name(plan, bench), add_layers(bands, bench, bench), plan))
+  }
+
+  rows.append(section("All benches", add_layers(bands, 1, above - 1), plan))
+  rows.append(section(layer_name(plan, above), add_layers(bands, above, above), plan))
+  rows.append(section(layer_name(plan, 0), add_layers(bands, 0, 0), plan))
+  rows.append(section("Whole model", add_layers(bands, 0, above), plan))
+  unicode.format_table(rows, [:left, :left, :right, :right])
+}
+
+// Returns each band's rock in the layers from `first` to `last`.
+fn add_layers(bands: [List<Amount>], first: Int, last: Int) -> List<Amount> {
+  bands.map(layers => total(layers[first..last + 1]))
+}
+
+fn total(amounts: [Amount]) -> Amount {
+  claim result.mass == amounts.sum(amount => amount.mass)
+  claim result.mineral == amounts.sum(amount => amount.mineral)
+
+  var sum = Amount {}
+  for amount in amounts { sum = sum.plus(amount) }
+  sum
+}
+
+// Returns a blank row, a row for each band, and their total if there's more than one.
+fn section(name: Str, by_band: [Amount], plan: Plan) -> List<List<Text>> {
+  var rows: List<List<Text>> = [[]]
+  for band, amount in by_band {
+    (low, high) = plan.band_limits(band)
+    rows.push(row(name, "{percent_text(low)} to {percent_text(high)}", amount))
+  }
+
+  if by_band.size > 1 { rows.push(row(name, "all", total(by_band))) }
+  rows
+}
+
+fn row(name: Str, band: Str, amount: Amount) -> List<Text> {
+  [name, band, tonnes_text(amount).with_commas(), grade_text(amount) else "-"]
+}
+
+fn layer_name(plan: Plan, layer: Int) -> Text {
+  match plan.layer_limits(layer) {
+    (some(floor), some(ceiling)) => "{metres_text(floor)} to {metres_text(ceiling)}"
+    (some(floor), none) => "Above {metres_text(floor)}"
+    (none, some(ceiling)) => "Below {metres_text(ceiling)}"
+    (none, none) => panic("a plan has at least two elevations")
+  }
+}
+
+// This is to the nearest kilogram. The largest model has too many of those for a Decimal.
+fn tonnes_text(amount: Amount) -> Text {
+  kilograms = (amount.mass + micrograms_per_kilogram / 2) / micrograms_per_kilogram
+  "{kilograms / 1000}.{Int(kilograms % 1000).zero_pad(3)}"
+}
+
+fn grade_text(amount: Amount) -> Text? { Percent.units(Int(try amount.average_grade())).text() }
