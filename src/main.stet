@@ -9,11 +9,13 @@ import ./octree
 import ./plan { Plan }
 import ./report
 import ./rock { Cell }
+import ./samples { Sample }
 import ./tally { tally }
 
 // Turns an octree model of a quarry into tonnage tables.
 type Command =
   | table(model: cli.File, TableOptions)  // print tonnes and average grade by bench and grade band
+  | sample(name: Sample, file: cli.File)  // make beds, hill, shared, looped or out-of-range
 
 data TableOptions {
   benches: Text,          // the elevations between benches, in metres, as in 100,110,120
@@ -28,7 +30,7 @@ TableOptions is cli.Cli {
 
 const exit_corrupt_model = 1
 const exit_bad_input = 2
-const exit_output_lost = 3
+const exit_write_failed = 3
 
 data Failure { exit_code: u8, message: Text }
 
@@ -43,23 +45,35 @@ fn load_cells(model: cli.File) -> List<Cell> {
 }
 
 fn print_table(model: cli.File, options: TableOptions) {
+  claim never uses files except [files.read]
+
   plan = Plan.parse(options.benches, options.bands) catch e {
     fail Failure { exit_code: exit_bad_input, message: e.message }
   }
 
   text = report.as_table(tally(load_cells(model), plan), plan)
   io.with_stdout(print => print(text)) catch e {
-    fail Failure { exit_code: exit_output_lost, message: "the output is incomplete: {e}" }
+    fail Failure { exit_code: exit_write_failed, message: "the output is incomplete: {e}" }
+  }
+}
+
+fn write_sample(sample: Sample, file: cli.File) {
+  io.save_new(file.path(), samples.model_bytes(sample)) catch e {
+    fail Failure { exit_code: exit_write_failed, message: "{e}" }
   }
 }
 
 fn run(command: Command) {
   match command {
     :table(model, options) => print_table(model, options)
+    :sample(name, file) => write_sample(name, file)
   }
 }
 
 fn main() -> u8 {
+  // The only write is one that fails if the file exists, so a planner's model is never replaced.
+  claim never uses files except [files.read, io.save_new]
+
   // A second --benches would otherwise replace the first, with no warning.
   command = cli.read<Command>("quarry", reject_repeats: true) catch e { return cli.report(e) }
   run(command) catch failure {

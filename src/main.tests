@@ -1,20 +1,10 @@
 // These tests run the real main on a simulated machine.
-import server/scenarios { CommandResult, run_command, start_command, write_file }
-import ./layout { Frame }
-import ./rock { Rock }
-import ./writer { Node }
-
-// A 20 m cube on elevation 0. Its lower half is 10,000 t at 90%, and its upper half 8,000 t at 45%.
-fn two_beds() -> List<u8> {
-  lower = List.filled(4, Node.leaf(Rock { density: 2500, grade: 900_000 }))
-  upper = List.filled(4, Node.leaf(Rock { density: 2000, grade: 450_000 }))
-  writer.encode(Frame { base: 0, smallest_edge: 10_000, levels: 1 }, :parent(lower + upper))
-}
+import server/scenarios { CommandResult, read_file, run_command, start_command, write_file }
 
 // Runs a test's commands on a machine that has the file beds.qbm.
 fn with_tool(scene: fn()) {
   scenarios.run(main, autostart: false, () => {
-    write_file("beds.qbm", two_beds())
+    expect run_command("sample beds beds.qbm") == CommandResult {}
     scene()
   })
 }
@@ -46,15 +36,13 @@ test "a table, worked by hand" with scenarios {
 }
 
 test "a corrupt link gives its position, and no table" with scenarios {
-  (target, message) = each(
-    (60, "shared node: this link and the one at byte 28 both lead to byte 60"),
-    (28, "loop: this link leads back to byte 28, a cube that contains it"),
-    (108, "link out of range: there are no nodes at byte 108"),
+  (name, message) = each(
+    ("shared", "shared node: this link and the one at byte 28 both lead to byte 60"),
+    ("looped", "loop: this link leads back to byte 28, a cube that contains it"),
+    ("out-of-range", "link out of range: there are no nodes at byte 4096"),
   )
-  var bytes = two_beds()
-  bytes.store_le32(56, u32(target))
   with_tool(() => {
-    write_file("bad.qbm", bytes)
+    expect run_command("sample {name} bad.qbm") == CommandResult {}
     expect run_command("table bad.qbm --benches 0,10")
       == refusal(1, "bad.qbm: byte 56 (0x38): {message}")
   })
@@ -75,5 +63,13 @@ test "a reader that goes away ends the tool with 141" with scenarios {
     process = start_command("table beds.qbm --benches 0,10")
     process.close_output()
     expect process.wait_for_exit(1m) == 141
+  })
+}
+
+test "a sample never replaces a file" with scenarios {
+  with_tool(() => {
+    write_file("mine.qbm", "a year's drilling")
+    expect run_command("sample beds mine.qbm") == refusal(3, "\"mine.qbm\": it already exists")
+    expect read_file("mine.qbm") == "a year's drilling"
   })
 }
