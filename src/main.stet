@@ -20,6 +20,7 @@ type Command =
 data TableOptions {
   benches: Text,          // the elevations between benches, in metres, as in 100,110,120
   bands: Text = "0,100",  // the cut-off grades between bands, in percent, as in 50,85
+  csv: Bool,              // print CSV, with no totals
 }
 
 Command is cli.Cli
@@ -51,7 +52,8 @@ fn print_table(model: cli.File, options: TableOptions) {
     fail Failure { exit_code: exit_bad_input, message: e.message }
   }
 
-  text = report.as_table(tally(load_cells(model), plan), plan)
+  bands = tally(load_cells(model), plan)
+  text = if options.csv { report.as_csv(bands, plan) } else { report.as_table(bands, plan) }
   io.with_stdout(print => print(text)) catch e {
     fail Failure { exit_code: exit_write_failed, message: "the output is incomplete: {e}" }
   }

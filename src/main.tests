@@ -35,6 +35,23 @@ test "a table, worked by hand" with scenarios {
   })
 }
 
+test "the same rock in two bands, as CSV" with scenarios {
+  expected = """
+    zone,floor_m,top_m,band_from_pct,band_to_pct,tonnes,grade_pct
+    above,15,,0,90,4000.000,45.0000
+    above,15,,90,100,0.000,
+    bench,6,15,0,90,4000.000,45.0000
+    bench,6,15,90,100,4000.000,90.0000
+    below,,6,0,90,0.000,
+    below,,6,90,100,6000.000,90.0000
+
+    """
+  with_tool(() => {
+    expect run_command("table beds.qbm --benches 6,15 --bands 90 --csv")
+      == CommandResult { stdout: expected }
+  })
+}
+
 test "a corrupt link gives its position, and no table" with scenarios {
   (name, message) = each(
     ("shared", "shared node: this link and the one at byte 28 both lead to byte 60"),

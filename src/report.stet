@@ -1,4 +1,5 @@
 // Lays out a tally for the planner to read. Totals are added up exactly, and rounded only here.
+import csv
 import unicode
 import ./plan { Percent, Plan, metres_text, percent_text }
 import ./rock { Amount }
@@ -19,6 +20,30 @@ pub fn as_table(bands: [List<Amount>], plan: Plan) -> Text {
   rows.append(section(layer_name(plan, 0), add_layers(bands, 0, 0), plan))
   rows.append(section("Whole model", add_layers(bands, 0, above), plan))
   unicode.format_table(rows, [:left, :left, :right, :right])
+}
+
+// Has one row for each layer and band, and no totals, so a spreadsheet's sum counts the rock once.
+pub fn as_csv(bands: [List<Amount>], plan: Plan) -> Text {
+  var out = csv.Writer.for_programs(',', line_ending: :lf)
+  out.write_row(["zone", "floor_m", "top_m", "band_from_pct", "band_to_pct", "tonnes", "grade_pct"])
+  for layer in reverse 0..plan.elevations.interval_count() {
+    (floor, ceiling) = plan.layer_limits(layer)
+    zone = if floor is none { "below" } else if ceiling is none { "above" } else { "bench" }
+    for band, layers in bands {
+      (low, high) = plan.band_limits(band)
+      out.write_row([
+        zone,
+        floor.map(metres_text) else "",
+        ceiling.map(metres_text) else "",
+        percent_text(low),
+        percent_text(high),
+        tonnes_text(layers[layer]),
+        grade_text(layers[layer]) else "",
+      ])
+    }
+  }
+
+  out.take_text()
 }
 
 // Returns each band's rock in the layers from `first` to `last`.
