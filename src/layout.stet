@@ -27,3 +27,5 @@ pub type Levels = Int where 0 <= it <= 29  // With more, even 1 mm cells make to
 // The position and size of the whole cube, in millimetres.
 pub data Frame { base: Base, smallest_edge: Edge, levels: Levels }
   where Int(smallest_edge) << levels <= max_edge
+
+pub fn Frame.edge(self) -> Edge { @smallest_edge << @levels }

@@ -17,6 +17,7 @@ pub type ModelFile {
   claim @bytes.size <= layout.max_file_size
 
 pub fn ModelFile.new(bytes: [u8]) -> ModelFile {
+  claim never panics
   claim if succeeds { result.bytes == bytes }
 
   if not bytes.starts_with(layout.magic) { fail Fault { at: 0, problem: :not_a_model } }
@@ -96,12 +97,21 @@ pub fn ModelFile.target(self, link: Int) -> u32 {
 
 pub fn ModelFile.rock(self, leaf: Int) -> Rock {
   require 0 <= leaf < @leaf_count
+  claim if succeeds { @has_rock(leaf, result) }
 
   start = @node_offset(@parent_count + leaf)
   stored = @bytes.load_le32(start + layout.grade_at)
   grade = Grade.of(stored)
     else fail Fault { at: start + layout.grade_at, problem: :bad_grade(stored) }
   Rock { density: @bytes.load_le16(start), grade }
+}
+
+// Whether this is the rock that FORMAT.md says the leaf holds.
+pub spec fn ModelFile.has_rock(self, leaf: Int, rock: Rock) -> Bool {
+  start = 28 + 32 * @parent_count + 6 * leaf
+  0 <= leaf < @leaf_count
+    and @bytes.le16(start) == rock.density
+    and @bytes.le32(start + 2) == rock.grade
 }
 
 fn ModelFile.leaves_at(self) -> Int { header_size + @parent_count * parent_size }

@@ -1,22 +1,63 @@
 // Follows a model file's links to find where each leaf is, and refuses links that don't form a
 // tree.
-import ./fault { Fault }
+import ./fault { Fault, Problem }
 import ./layout
 import ./model_file { ModelFile }
-import ./rock { Cell, Edge }
+import ./rock { Cell, Edge, max_edge }
 
 // The space that a node fills, in millimetres, and the number of the link that leads to it.
-data Cube { link: u32, bottom: i32, edge: Edge }
+data Cube { link: u32, bottom: i32, edge: Edge } where Int(bottom) + edge <= 2 * max_edge
 
 // What's known of a node. A parent is `divided` once its links have been followed.
 type Visit = unreached | whole(Cube) | divided(Cube)
 
 // Returns a cell for each leaf, in the file's order.
 pub fn read_cells(file: ModelFile) -> List<Cell> {
+  claim never panics
+  claim terminates
+
+  // In a file that's accepted, no link is out of range, shares a node or is part of a loop.
+  claim if succeeds {
+    every link in 0..file.link_count() { file.node_at(file.target(link)) is not none }
+  }
+
+  claim if succeeds {
+    every link in 0..file.link_count() {
+      every other in 0..link { file.target(link) != file.target(other) }
+    }
+  }
+
+  claim if succeeds {
+    every links: [Int] { not is_loop(file, links) }
+  }
+
+  // Each leaf's rock is counted once, and the cells have just the volume of the whole cube.
+  claim if succeeds { result.size == file.leaf_count }
+  claim if succeeds {
+    every leaf, cell in result { file.has_rock(leaf, cell.rock) }
+  }
+
+  claim if succeeds {
+    result.sum(cell => volume(cell.edge)) == volume(file.frame.edge())
+  }
+
+  // Each cell is where the links put its leaf.
+  claim if succeeds {
+    every leaf, cell in result { fills(cell, visit_nodes(file)[file.parent_count + leaf]) }
+  }
+
   visits = visit_nodes(file)
+  prove every links: [Int] { not is_loop(file, links) } by { chain_shrinks(file, visits, links) }
+
   var cells = List<Cell>()
   cells.reserve(file.leaf_count)
   for leaf in 0..file.leaf_count {
+    invariant cells.size == leaf
+    invariant every done, cell in cells { file.has_rock(done, cell.rock) }
+    invariant every done, cell in cells { fills(cell, visits[file.parent_count + done]) }
+    invariant cells.sum(cell => volume(cell.edge))
+      == whole_volume(visits[..file.parent_count + leaf])
+
     :whole(cube) = visits[file.parent_count + leaf] else panic("every leaf has been reached")
     cells.push(Cell { bottom: cube.bottom, edge: cube.edge, rock: file.rock(leaf) })
   }
@@ -27,18 +68,33 @@ pub fn read_cells(file: ModelFile) -> List<Cell> {
 // This goes down a level at a time. A subtree that a damaged link has pulled down to a lower level
 // is then first reached by its own link, so the fault is reported as sharing, and not as depth.
 fn visit_nodes(file: ModelFile) -> List<Visit> {
+  claim never panics
+  claim terminates
+  claim if succeeds { is_partial_tree(file, result) and has_root(file, result) }
+  claim if succeeds {
+    every node in 0..file.parent_count { result[node] is :divided(_) }
+  }
+
+  claim if succeeds {
+    every node in file.parent_count..result.size { result[node] is :whole(_) }
+  }
+
+  claim if succeeds { whole_volume(result) == volume(file.frame.edge()) }
+
   frame = file.frame
   var visits = List.filled(file.node_count(), Visit.unreached)
-  root = Cube { link: 0, bottom: i32(frame.base), edge: frame.smallest_edge << frame.levels }
-  follow(file, root, edit visits)
+  follow(file, Cube { link: 0, bottom: i32(frame.base), edge: frame.edge() }, edit visits)
 
   for level in reverse 0..frame.levels {
-    half: Edge = frame.smallest_edge << level
-    for parent in 0..file.parent_count {
-      if visits[parent] is :whole(cube) and cube.edge == 2 * half {
-        divide(file, parent, cube, edit visits)
+    invariant is_partial_tree(file, visits) and has_root(file, visits)
+    invariant whole_volume(visits) == volume(frame.edge())
+    invariant every node in 0..file.parent_count {
+      if visits[node] is :whole(cube) {
+        level > 0 and cube.edge == Int(frame.smallest_edge) << level
       }
     }
+
+    divide_level(file, frame.smallest_edge << level, edit visits)
   }
 
   if visits.find(:unreached) is some(node) {
@@ -48,31 +104,102 @@ fn visit_nodes(file: ModelFile) -> List<Visit> {
   visits
 }
 
-fn divide(file: ModelFile, parent: Int, cube: Cube, edit visits: List<Visit>) {
-  for octant in 0..8 { follow(file, child_cube(parent, cube, octant), edit visits) }
-  visits[parent] = :divided(cube)
+// Divides the parents that have been reached so far, into cubes whose edge is `half`.
+fn divide_level(file: ModelFile, half: Edge, edit visits: List<Visit>) {
+  proved require is_partial_tree(file, visits) and has_root(file, visits)
+  proved require every node in 0..file.parent_count {
+    if visits[node] is :whole(cube) { cube.edge == 2 * half }
+  }
+
+  claim never panics
+  claim terminates
+  claim if succeeds { is_partial_tree(file, visits) and has_root(file, visits) }
+  claim if succeeds { whole_volume(visits) == whole_volume(old visits) }
+  claim if succeeds {
+    every node in 0..file.parent_count {
+      if visits[node] is :whole(cube) { is_divisible(file, cube, half) }
+    }
+  }
+
+  for parent in 0..file.parent_count {
+    invariant is_partial_tree(file, visits) and has_root(file, visits)
+    invariant whole_volume(visits) == whole_volume(old visits)
+    invariant every node in 0..file.parent_count {
+      if visits[node] is :whole(cube) {
+        is_divisible(file, cube, half) or (node >= parent and cube.edge == 2 * half)
+      }
+    }
+
+    if visits[parent] is :whole(cube) and cube.edge == 2 * half {
+      divide(file, parent, cube, edit visits)
+    }
+  }
 }
 
-fn child_cube(parent: Int, cube: Cube, octant: Int) -> Cube {
-  edge = cube.edge / 2
-  bottom = if octant < 4 { cube.bottom } else { cube.bottom + i32(edge) }
-  Cube { link: u32(1 + 8 * parent + octant), bottom, edge }
+fn divide(file: ModelFile, parent: Int, cube: Cube, edit visits: List<Visit>) {
+  proved require is_partial_tree(file, visits)
+  proved require 0 <= parent < file.parent_count and visits[parent] == :whole(cube)
+  proved require cube.edge % 2 == 0
+  claim never panics
+  claim terminates
+  claim if succeeds {
+    is_partial_tree(file, visits) and visits[parent] == :divided(cube)
+  }
+
+  claim if succeeds { whole_volume(visits) == whole_volume(old visits) }
+  claim if succeeds {
+    every node in 0..visits.size {
+      node == parent or is_kept_or_new(file, old visits, visits, node, cube.edge / 2)
+    }
+  }
+
+  for octant in 0..8 {
+    invariant is_partial_tree(file, visits) and visits[parent] == :whole(cube)
+    invariant whole_volume(visits) == whole_volume(old visits) + octant * volume(cube.edge / 2)
+    invariant every node in 0..visits.size {
+      is_kept_or_new(file, old visits, visits, node, cube.edge / 2)
+    }
+
+    invariant every link in 1 + 8 * parent..1 + 8 * parent + octant {
+      leads_to_child(file, visits, link, cube)
+    }
+
+    edge = cube.edge / 2
+    bottom = if octant < 4 { cube.bottom } else { cube.bottom + i32(edge) }
+    follow(file, Cube { link: u32(1 + 8 * parent + octant), bottom, edge }, edit visits)
+  }
+
+  prove volume(cube.edge) == 8 * volume(cube.edge / 2)
+  visits[parent] = :divided(cube)
 }
 
 // Checks the cube's link, and gives the cube to the node that it leads to.
 fn follow(file: ModelFile, cube: Cube, edit visits: List<Visit>) {
+  proved require is_partial_tree(file, visits) and has_larger_holder(file, visits, cube)
+  claim never panics
+  claim terminates
+  claim if succeeds { is_partial_tree(file, visits) }
+  claim if succeeds {
+    whole_volume(visits) == whole_volume(old visits) + volume(cube.edge)
+  }
+
+  claim if succeeds {
+    file.node_at(file.target(cube.link)) is some(node)
+      and (old visits)[node] == :unreached
+      and visits == (old visits).with_item_at(node, :whole(cube))
+      and (node >= file.parent_count or cube.edge != file.frame.smallest_edge)
+  }
+
   at = file.link_offset(cube.link)
   target = file.target(cube.link)
   node = file.node_at(target) else {
     is_in_range = layout.header_size <= target < file.bytes.size
-    fail Fault {
-      at,
-      problem: if is_in_range { :inside_node(target) } else { :out_of_range(target) },
-    }
+    problem: Problem = if is_in_range { :inside_node(target) } else { :out_of_range(target) }
+    fail Fault { at, problem }
   }
 
   if visits[node].cube() is some(first) {
-    if is_within(cube.link, node, visits) { fail Fault { at, problem: :loops_back(target) } }
+    if is_within(file, cube, node, visits) { fail Fault { at, problem: :loops_back(target) } }
     fail Fault { at, problem: :shared_node(target, file.link_offset(first.link)) }
   }
 
@@ -83,14 +210,20 @@ fn follow(file: ModelFile, cube: Cube, edit visits: List<Visit>) {
   visits[node] = :whole(cube)
 }
 
-// Whether the node holds this link, or is an ancestor of the one that does.
-fn is_within(link: u32, node: Int, visits: [Visit]) -> Bool {
-  var above = link
-  while above > 0 {
-    holder = (Int(above) - 1) / 8
-    if holder == node { return true }
-    cube = visits[holder].cube() else panic("only a reached parent's links are followed")
-    above = cube.link
+// Whether the node is the cube's parent, or one of that parent's ancestors.
+fn is_within(file: ModelFile, cube: Cube, node: Int, visits: [Visit]) -> Bool {
+  proved require is_partial_tree(file, visits) and has_larger_holder(file, visits, cube)
+  claim never panics
+  claim terminates
+
+  var inner = cube
+  while inner.link > 0 {
+    invariant has_larger_holder(file, visits, inner)
+    decreases max_edge - inner.edge
+
+    parent = (Int(inner.link) - 1) / 8
+    if parent == node { return true }
+    inner = visits[parent].cube() else panic("only a reached parent's links are followed")
   }
 
   false
@@ -101,4 +234,103 @@ fn Visit.cube(self) -> Cube? {
     :unreached => none
     :whole(cube) | :divided(cube) => cube
   }
+}
+
+// The rest is for the claims.
+
+// The parent that a link is in. Link 0 is in the header.
+spec fn holder(link: Int) -> Int { (link - 1) / 8 }
+
+// Each link leads to the parent that holds the next.
+spec fn is_chain(file: ModelFile, links: [Int]) -> Bool {
+  (every link in links { 1 <= link < file.link_count() }) and every i in 1..links.size {
+    file.target(links[i - 1]) == file.node_offset(holder(links[i]))
+  }
+}
+
+spec fn is_loop(file: ModelFile, links: [Int]) -> Bool {
+  links.size > 0
+    and is_chain(file, links)
+    and file.target(links[links.size - 1]) == file.node_offset(holder(links[0]))
+}
+
+spec fn fills(cell: Cell, visit: Visit) -> Bool {
+  visit is :whole(cube) and cell.bottom == cube.bottom and cell.edge == cube.edge
+}
+
+spec fn volume(edge: Int) -> Int { edge * edge * edge }
+
+spec fn whole_volume(visits: [Visit]) -> Int {
+  visits.sum(visit => if visit is :whole(cube) { volume(cube.edge) } else { 0 })
+}
+
+// The cube of the node that a link leads to, if that node was reached by this link.
+spec fn linked_cube(file: ModelFile, visits: [Visit], link: Int) -> Cube? {
+  if not 0 <= link < file.link_count() or visits.size != file.node_count() { return none }
+  cube = try visits[try file.node_at(file.target(link))].cube()
+  if cube.link == link { cube } else { none }
+}
+
+spec fn has_root(file: ModelFile, visits: [Visit]) -> Bool {
+  linked_cube(file, visits, 0) is some(root)
+    and root.bottom == file.frame.base
+    and root.edge == file.frame.edge()
+}
+
+// The link leads to a cube of half the parent's edge, in the half of it that FORMAT.md says.
+spec fn leads_to_child(file: ModelFile, visits: [Visit], link: Int, parent: Cube) -> Bool {
+  linked_cube(file, visits, link) is some(child)
+    and 2 * child.edge == parent.edge
+    and child.bottom == parent.bottom + if (link - 1) % 8 < 4 { 0 } else { Int(child.edge) }
+}
+
+spec fn has_larger_holder(file: ModelFile, visits: [Visit], cube: Cube) -> Bool {
+  cube.link < file.link_count()
+    and visits.size == file.node_count()
+    and (cube.link == 0
+      or (visits[holder(cube.link)].cube() is some(outer) and outer.edge > cube.edge))
+}
+
+// What holds of the nodes that have been reached so far.
+spec fn is_partial_tree(file: ModelFile, visits: [Visit]) -> Bool {
+  visits.size == file.node_count()
+    and (every visit in visits {
+      if visit.cube() is some(cube) { has_larger_holder(file, visits, cube) }
+    })
+    and (every node in file.parent_count..visits.size { visits[node] is not :divided(_) })
+    and every link in 1..file.link_count() {
+      if visits[holder(link)] is :divided(parent) { leads_to_child(file, visits, link, parent) }
+    }
+}
+
+spec fn is_divisible(file: ModelFile, cube: Cube, edge: Int) -> Bool {
+  cube.edge == edge and edge != file.frame.smallest_edge
+}
+
+// The node is as it was, or has just been reached and given a cube with this edge.
+spec fn is_kept_or_new(
+  file: ModelFile,
+  earlier: [Visit],
+  now: [Visit],
+  node: Int,
+  edge: Int,
+) -> Bool {
+  if not 0 <= node < now.size or now.size != earlier.size { return false }
+  now[node] == earlier[node]
+    or (earlier[node] is :unreached
+      and now[node] is :whole(cube)
+      and (node >= file.parent_count or is_divisible(file, cube, edge)))
+}
+
+// Cubes get smaller along a chain of links, so it can't come back to where it began.
+proof fn chain_shrinks(file: ModelFile, visits: [Visit], links: [Int]) {
+  require is_partial_tree(file, visits)
+  require every node in 0..file.parent_count { visits[node] is :divided(_) }
+  claim if links.size > 0 and is_chain(file, links) {
+    visits[holder(links[0])] is :divided(first)
+      and linked_cube(file, visits, links[links.size - 1]) is some(last)
+      and last.edge < first.edge
+  }
+
+  if links.size > 1 { chain_shrinks(file, visits, links[..links.size - 1]) }
 }
