@@ -98,7 +98,8 @@ fn visit_nodes(file: ModelFile) -> List<Visit> {
   }
 
   if visits.find(:unreached) is some(node) {
-    fail Fault { at: file.node_offset(node), problem: :unreachable }
+    fail find_shortcut(file, visits)
+      else Fault { at: file.node_offset(node), problem: :unreachable }
   }
 
   visits
@@ -208,6 +209,23 @@ fn follow(file: ModelFile, cube: Cube, edit visits: List<Visit>) {
   }
 
   visits[node] = :whole(cube)
+}
+
+// A link that skips ahead to a node deeper in its own subtree cuts off the parents between. Returns
+// that link's fault, which is more use than the position of one of those parents.
+fn find_shortcut(file: ModelFile, visits: [Visit]) -> Fault? {
+  proved require is_partial_tree(file, visits)
+
+  for link in 1..file.link_count() {
+    if visits[(link - 1) / 8] is not :unreached { continue }
+    target = file.target(link)
+    if file.node_at(target) is some(node) and visits[node].cube() is some(cube) {
+      problem = Problem.shared_node(target, file.link_offset(link))
+      return Fault { at: file.link_offset(cube.link), problem }
+    }
+  }
+
+  none
 }
 
 // Whether the node is the cube's parent, or one of that parent's ancestors.

@@ -59,13 +59,20 @@ test "a shared leaf or parent is refused, with both links" {
   expect_link_fault(64, 92, :shared_node(92, 56))
 }
 
+test "a link that skips a level is named, and not the parent that it cuts off" {
+  expect_link_fault(24, 60, :shared_node(60, 28))
+  expect_link_fault(28, 130, :shared_node(130, 64))
+}
+
 test "a smallest cell can't be divided" {
   expect fault_after([(12, 1)]) == Fault { at: 28, problem: :too_deep(60) }
   expect fault_after([(12, 0)]) == Fault { at: 24, problem: :too_deep(28) }
 }
 
 test "rock that the root doesn't lead to is refused" {
-  expect fault_after([(24, 60)]) == Fault { at: 28, problem: :unreachable }
+  var bytes = concat([sound_file(), [u8(0); 6]])
+  bytes.store_le32(20, 23)
+  expect fault_in(bytes) == Fault { at: 256, problem: :unreachable }
 
   // The parent at 60 is now its own child, and the root has that child's place.
   expect fault_after([(28, 124), (60, 60)]) == Fault { at: 60, problem: :unreachable }
@@ -77,11 +84,13 @@ test "a file with no nodes is refused" {
   expect fault_in(bytes) == Fault { at: 24, problem: :out_of_range(28) }
 }
 
-test "every change to a single link is refused" {
+test "every change to a single link is refused, with that link's position" {
   sound = sound_file()
   for at in 24..124 by 4 {
     for target in 0..260 {
-      expect (fault_after([(at, u32(target))]) is none) == (target == sound.load_le32(at))
+      if target == sound.load_le32(at) { continue }
+      expect fault_after([(at, u32(target))]) is some(fault)
+        and (fault.at == at or fault.problem == :shared_node(u32(target), at))
     }
   }
 }
