@@ -15,3 +15,13 @@
    refused with the fault's position.
 5. A sound file is never refused, and no file crashes or hangs the command.
 6. My model files are never changed or overwritten.
+
+## Other rules
+- Figures are rounded only when they're printed, with halves going up: tonnes to the kilogram, and
+  grades to four places. So a total can differ in its last digits from the sum of its printed rows.
+- Every bench and band has a row, even with no rock. Its grade is then `-`, or empty in CSV.
+- An elevation or cut-off that's given twice is refused, and so is a repeated option. A cut-off of 0
+  or 100 is ignored, so the top band always includes 100%.
+- Only the first fault is reported, and links are checked from the root down. A loop that the root
+  doesn't lead to is reported as an unreachable node.
+- A file of 4 GiB or more counts as one that can't be read.
