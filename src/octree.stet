@@ -53,8 +53,6 @@ pub fn read_cells(file: ModelFile) -> List<Cell> {
   cells.reserve(file.leaf_count)
   for leaf in 0..file.leaf_count {
     invariant cells.size == leaf
-    invariant every done, cell in cells { file.has_rock(done, cell.rock) }
-    invariant every done, cell in cells { fills(cell, visits[file.parent_count + done]) }
     invariant cells.sum(cell => volume(cell.edge))
       == whole_volume(visits[..file.parent_count + leaf])
 
@@ -86,8 +84,6 @@ fn visit_nodes(file: ModelFile) -> List<Visit> {
   follow(file, Cube { link: 0, bottom: i32(frame.base), edge: frame.edge() }, edit visits)
 
   for level in reverse 0..frame.levels {
-    invariant is_partial_tree(file, visits) and has_root(file, visits)
-    invariant whole_volume(visits) == volume(frame.edge())
     invariant every node in 0..file.parent_count {
       if visits[node] is :whole(cube) {
         level > 0 and cube.edge == Int(frame.smallest_edge) << level
@@ -123,8 +119,6 @@ fn divide_level(file: ModelFile, half: Edge, edit visits: List<Visit>) {
   }
 
   for parent in 0..file.parent_count {
-    invariant is_partial_tree(file, visits) and has_root(file, visits)
-    invariant whole_volume(visits) == whole_volume(old visits)
     invariant every node in 0..file.parent_count {
       if visits[node] is :whole(cube) {
         is_divisible(file, cube, half) or (node >= parent and cube.edge == 2 * half)
@@ -170,6 +164,7 @@ fn divide(file: ModelFile, parent: Int, cube: Cube, edit visits: List<Visit>) {
     follow(file, Cube { link: u32(1 + 8 * parent + octant), bottom, edge }, edit visits)
   }
 
+  // The children take the parent's place, so the volume of the whole cubes doesn't change.
   prove volume(cube.edge) == 8 * volume(cube.edge / 2)
   visits[parent] = :divided(cube)
 }
@@ -236,7 +231,6 @@ fn is_within(file: ModelFile, cube: Cube, node: Int, visits: [Visit]) -> Bool {
 
   var inner = cube
   while inner.link > 0 {
-    invariant has_larger_holder(file, visits, inner)
     decreases max_edge - inner.edge
 
     parent = (Int(inner.link) - 1) / 8

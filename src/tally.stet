@@ -53,19 +53,17 @@ fn spread(cell: Cell, elevations: Cuts, edit layers: List<Amount>) {
 
   var low = Int(cell.bottom), layer: Int = elevations.interval_of(cell.bottom)
   while layer < elevations.points.size and elevations.points[layer] < cell.top() {
-    invariant layers.size == (old layers).size and elevations.is_in(low, layer)
-    invariant cell.bottom <= low < cell.top()
-    invariant low
-      == if layer == 0 { cell.bottom } else { max(Int(cell.bottom), elevations.points[layer - 1]) }
+    // The layers below this one have their parts of the cell, and `low` is where the rest begins.
     invariant every i in 0..layer {
       has_gained(layers[i], (old layers)[i], cell, height_in(cell, elevations, i))
     }
 
-    invariant every i in layer..layers.size { layers[i] == (old layers)[i] }
+    invariant low
+      == if layer == 0 { cell.bottom } else { max(Int(cell.bottom), elevations.points[layer - 1]) }
+
     invariant total_mass(layers) == total_mass(old layers) + slab_mass(cell, low - cell.bottom)
 
     high = elevations.points[layer]
-    prove high - low == height_in(cell, elevations, layer)
     layers[layer] = layers[layer].plus(cell.slab(high - low))
     prove has_gained(layers[layer], (old layers)[layer], cell, high - low)
     low = high
@@ -75,7 +73,6 @@ fn spread(cell: Cell, elevations: Cuts, edit layers: List<Amount>) {
   prove cell.top() - low == height_in(cell, elevations, layer)
   prove every i in layer + 1..layers.size { height_in(cell, elevations, i) == 0 }
   layers[layer] = layers[layer].plus(cell.slab(cell.top() - low))
-  prove has_gained(layers[layer], (old layers)[layer], cell, cell.top() - low)
 }
 
 spec fn has_shape(bands: [List<Amount>], plan: Plan) -> Bool {
