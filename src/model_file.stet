@@ -2,6 +2,8 @@
 //
 // Nodes are numbered in the file's order, so the parents come first. So are links: link 0 is the
 // header's link to the root, and each parent's eight follow it without a gap.
+//
+// The claims here use FORMAT.md's own numbers, so that they don't share a slip in the constants.
 
 import ./fault { Fault }
 import ./layout { Base, Frame, Levels, header_size, leaf_size, link_size, parent_size }
@@ -53,10 +55,17 @@ fn read_frame(bytes: [u8]) -> Frame {
 }
 
 pub fn ModelFile.node_count(self) -> Int { @parent_count + @leaf_count }
-pub fn ModelFile.link_count(self) -> Int { 1 + 8 * @parent_count }
+
+pub fn ModelFile.link_count(self) -> Int {
+  // The links fill all the bytes from the root's link to the first leaf.
+  claim 24 + 4 * result == @bytes.size - 6 * @leaf_count
+
+  1 + 8 * @parent_count
+}
 
 pub fn ModelFile.node_offset(self, node: Int) -> Int {
   require 0 <= node < @node_count()
+  claim result == 28 + 32 * min(node, @parent_count) + 6 * max(node - @parent_count, 0)
 
   if node < @parent_count {
     header_size + node * parent_size
@@ -91,6 +100,8 @@ pub fn ModelFile.link_offset(self, link: Int) -> Int {
 // Returns the offset that a link holds, which hasn't been checked.
 pub fn ModelFile.target(self, link: Int) -> u32 {
   require 0 <= link < @link_count()
+
+  claim @bytes.le32(24 + 4 * link) == result
 
   @bytes.load_le32(@link_offset(link))
 }
