@@ -31,8 +31,8 @@ The samples are `beds`, a 20 m cube that you can check by hand, `hill`, a limest
     quarry: bad.qbm: byte 56 (0x38): loop: this link leads back to byte 28, a cube that contains it
 
 It exits with 1 for a corrupt model, 2 for a wrong argument or a file that can't be read, and 3 if it
-can't write. A model of 134 million cells (1.4 GB) takes about 11 seconds, and needs four times its
-size in memory.
+can't write. It needs about four times the file's size in memory. The largest model, 406 million
+cells in 4 GiB, takes about 40 seconds.
 
 ## What's proved
 - In a file that's accepted, every link leads to the start of a node, no two lead to the same one,
@@ -48,7 +48,8 @@ size in memory.
 
 ## What's only tested
 - That a sound file is accepted, and that a refusal has the right reason and position.
-- Reading the header's values and the arguments, choosing which entries go in each total, and
+- Reading the cube's base and size from the header, reading the arguments,
+  choosing which entries go in each total, and
   rounding and printing the figures.
 - That the sums don't overflow. The format's limits leave room for them, and each is checked as it's
   made.
