@@ -48,9 +48,8 @@ cells in 4 GiB, takes about 40 seconds.
 
 ## What's only tested
 - That a sound file is accepted, and that a refusal has the right reason and position.
-- Reading the cube's base and size from the header, reading the arguments,
-  choosing which entries go in each total, and
-  rounding and printing the figures.
+- Reading the cube's base and size from the header, reading the arguments, choosing which entries go
+  in each total, and rounding and printing the figures.
 - That the sums don't overflow. The format's limits leave room for them, and each is checked as it's
   made.
 
