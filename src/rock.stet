@@ -39,10 +39,14 @@ pub fn Amount.plus(self, other: Amount) -> Amount {
   Amount { mass: @mass + other.mass, mineral: @mineral + other.mineral }
 }
 
-// Returns the mass-weighted average grade, to the nearest part per million, or none for no rock.
+// Returns the mass-weighted average grade, or none for no rock. It's to the nearest part per
+// million, with halves going up.
 pub fn Amount.average_grade(self) -> i128? {
   claim (result is none) == (@mass == 0)
   claim if result is some(grade) and @mass > 0 { -@mass <= 2 * (grade * @mass - @mineral) <= @mass }
+  claim if result is some(grade) and @mass > 0 and @mineral >= 0 {
+    2 * @mineral < (2 * grade + 1) * @mass  // A half is never left over.
+  }
 
   if @mass == 0 { return none }
   @mineral.div_round(@mass, :half_up) else panic("a mass is never negative")

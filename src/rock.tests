@@ -15,6 +15,12 @@ test "an average grade is weighted by mass, and not by volume" {
   expect heavy.plus(light).average_grade() == 700_000
 }
 
+test "an average grade's halves go up, whether or not that makes it even" {
+  expect Amount { mass: 2, mineral: 1 }.average_grade() == 1
+  expect Amount { mass: 2, mineral: 3 }.average_grade() == 2
+  expect Amount { mass: 1000, mineral: 2499 }.average_grade() == 2
+}
+
 test "air has no average grade" {
   expect metre_cube(0, 500_000).slab(1000).average_grade() is none
 }
