@@ -48,6 +48,9 @@ fn load_cells(model: cli.File) -> List<Cell> {
 fn print_table(model: cli.File, options: TableOptions) {
   claim never uses files except [files.read]
 
+  // A table that couldn't be written never passes for a success, or for a bad model or argument.
+  claim if io.with_stdout failed _ { fails Failure { exit_code: 3, .. } }
+
   plan = Plan.parse(options.benches, options.bands) catch e {
     fail Failure { exit_code: exit_bad_input, message: e.message }
   }
@@ -60,6 +63,8 @@ fn print_table(model: cli.File, options: TableOptions) {
 }
 
 fn write_sample(sample: Sample, file: cli.File) {
+  claim if io.save_new failed _ { fails Failure { exit_code: 3, .. } }
+
   io.save_new(file.path(), samples.model_bytes(sample)) catch e {
     fail Failure { exit_code: exit_write_failed, message: "{e}" }
   }
@@ -75,6 +80,8 @@ fn run(command: Command) {
 fn main() -> u8 {
   // The only write is one that fails if the file exists, so a planner's model is never replaced.
   claim never uses files except [files.read, io.save_new]
+
+  claim if io.with_stdout failed _ or io.save_new failed _ { result == 3 }
 
   // A second --benches would otherwise replace the first, with no warning.
   command = cli.read<Command>("quarry", reject_repeats: true) catch e { return cli.report(e) }

@@ -90,3 +90,15 @@ test "a sample never replaces a file" with scenarios {
     expect read_file("mine.qbm") == "a year's drilling"
   })
 }
+
+test "a sample that can't be saved exits with 3, and leaves no file" with scenarios {
+  with_tool(() => {
+    scenarios.set_disk_fault(:full)
+    expect run_command("sample beds new.qbm") == refusal(3, "\"new.qbm\": the disk is full")
+    expect read_file("new.qbm") is none
+  })
+}
+
+test "of two samples saved to one name at once, just one is written" with scenarios {
+  with_tool(() => scenarios.check_concurrent("sample beds new.qbm", "sample looped new.qbm"))
+}

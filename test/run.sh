@@ -29,3 +29,25 @@ expect_text err 'no such file or folder'
 
 expect_exit 0 "$PROGRAM" --help
 expect_text out usage
+
+# Output that can't be written exits with 3, whether it's short or fills many buffers.
+to_full_disk() { "$@" > /dev/full; }
+to_closed_output() { "$@" >&-; }
+for benches in 0,1 "$(seq -s , 0 5000)"; do
+  for format in '' --csv; do
+    expect_exit 3 to_full_disk "$PROGRAM" table cube.qbm --benches "$benches" $format
+    expect_text err 'the output is incomplete: "standard output": the disk is full'
+    expect_exit 3 to_closed_output "$PROGRAM" table cube.qbm --benches "$benches" $format
+    expect_text err 'the output is incomplete'
+  done
+done
+
+# A sample doesn't replace a model, or write through a link.
+cp cube.qbm before.qbm
+ln -s cube.qbm link.qbm
+ln -s absent.qbm dangling.qbm
+for name in cube.qbm link.qbm dangling.qbm; do
+  expect_exit 3 "$PROGRAM" sample beds $name
+done
+cmp cube.qbm before.qbm
+test ! -e absent.qbm
