@@ -6,6 +6,7 @@
 // The claims here use FORMAT.md's own numbers, so that they don't share a slip in the constants.
 
 import ./fault { Fault }
+import ./header_rules
 import ./layout { Base, Frame, Levels, header_size, leaf_size, link_size, parent_size }
 import ./rock { Edge, Grade, Rock, max_edge }
 
@@ -17,10 +18,19 @@ pub type ModelFile {
 }
   claim @bytes.size == header_size + @parent_count * parent_size + @leaf_count * leaf_size
   claim @bytes.size <= layout.max_file_size
+  // The cube and the counts are the ones in the header.
+  claim @frame.base == header_rules.base(@bytes)
+  claim @frame.smallest_edge == header_rules.smallest_edge(@bytes)
+  claim @frame.levels == header_rules.levels(@bytes)
+  claim @parent_count == header_rules.parent_count(@bytes)
+  claim @leaf_count == header_rules.leaf_count(@bytes)
 
 pub fn ModelFile.new(bytes: [u8]) -> ModelFile {
   claim never panics
   claim if succeeds { result.bytes == bytes }
+  claim if succeeds { result.frame.edge() == header_rules.cube_edge(bytes) }
+  claim succeeds == header_rules.is_sound(bytes)
+  claim if fails fault { header_rules.has_fault(bytes, fault) }
 
   if not bytes.starts_with(layout.magic) { fail Fault { at: 0, problem: :not_a_model } }
   if bytes.size < header_size { fail Fault { at: bytes.size, problem: :short_header } }
