@@ -8,6 +8,7 @@
 import ./fault { Fault }
 import ./header_rules
 import ./layout { Base, Frame, Levels, header_size, leaf_size, link_size, parent_size }
+import ./node_rules
 import ./rock { Edge, Grade, Rock, max_edge }
 
 pub type ModelFile {
@@ -119,6 +120,7 @@ pub fn ModelFile.target(self, link: Int) -> u32 {
 pub fn ModelFile.rock(self, leaf: Int) -> Rock {
   require 0 <= leaf < @leaf_count
   claim if succeeds { @has_rock(leaf, result) }
+  claim if fails fault { node_rules.has_fault(self, fault) }
 
   start = @node_offset(@parent_count + leaf)
   stored = @bytes.load_le32(start + layout.grade_at)

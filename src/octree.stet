@@ -1,8 +1,13 @@
 // Follows a model file's links to find where each leaf is, and refuses links that don't form a
 // tree.
+part proofs/octree
+
 import ./fault { Fault, Problem }
 import ./layout
 import ./model_file { ModelFile }
+import ./node_rules {
+  closes_loop, edge_at_end, has_fault, holder, is_chain, is_loop, is_path, is_path_to,
+}
 import ./rock { Cell, Edge, max_edge }
 
 // The space that a node fills, in millimetres, and the number of the link that leads to it.
@@ -15,6 +20,9 @@ type Visit = unreached | whole(Cube) | divided(Cube)
 pub fn read_cells(file: ModelFile) -> List<Cell> {
   claim never panics
   claim terminates
+
+  // A refusal names a fault that the file has, at the position that it gives.
+  claim if fails fault { has_fault(file, fault) }
 
   // In a file that's accepted, no link is out of range, shares a node or is part of a loop.
   claim if succeeds {
@@ -68,6 +76,7 @@ pub fn read_cells(file: ModelFile) -> List<Cell> {
 fn visit_nodes(file: ModelFile) -> List<Visit> {
   claim never panics
   claim terminates
+  claim if fails fault { has_fault(file, fault) }
   claim if succeeds { is_partial_tree(file, result) and has_root(file, result) }
   claim if succeeds {
     every node in 0..file.parent_count { result[node] is :divided(_) }
@@ -94,6 +103,10 @@ fn visit_nodes(file: ModelFile) -> List<Visit> {
   }
 
   if visits.find(:unreached) is some(node) {
+    prove every links: [Int] { not is_path_to(file, links, node) } by {
+      path_is_visited(file, visits, links)
+    }
+
     fail find_shortcut(file, visits)
       else Fault { at: file.node_offset(node), problem: :unreachable }
   }
@@ -104,13 +117,16 @@ fn visit_nodes(file: ModelFile) -> List<Visit> {
 // Divides the parents that have been reached so far, into cubes whose edge is `half`.
 fn divide_level(file: ModelFile, half: Edge, edit visits: List<Visit>) {
   proved require is_partial_tree(file, visits) and has_root(file, visits)
+  proved require has_divided_holders(visits)
   proved require every node in 0..file.parent_count {
     if visits[node] is :whole(cube) { cube.edge == 2 * half }
   }
 
   claim never panics
   claim terminates
+  claim if fails fault { has_fault(file, fault) }
   claim if succeeds { is_partial_tree(file, visits) and has_root(file, visits) }
+  claim if succeeds { has_divided_holders(visits) }
   claim if succeeds { whole_volume(visits) == whole_volume(old visits) }
   claim if succeeds {
     every node in 0..file.parent_count {
@@ -132,13 +148,16 @@ fn divide_level(file: ModelFile, half: Edge, edit visits: List<Visit>) {
 }
 
 fn divide(file: ModelFile, parent: Int, cube: Cube, edit visits: List<Visit>) {
-  proved require is_partial_tree(file, visits)
+  proved require is_partial_tree(file, visits) and has_divided_holders(visits)
   proved require 0 <= parent < file.parent_count and visits[parent] == :whole(cube)
   proved require cube.edge % 2 == 0
   claim never panics
   claim terminates
+  claim if fails fault { has_fault(file, fault) }
   claim if succeeds {
-    is_partial_tree(file, visits) and visits[parent] == :divided(cube)
+    is_partial_tree(file, visits)
+      and has_divided_holders(visits)
+      and visits[parent] == :divided(cube)
   }
 
   claim if succeeds { whole_volume(visits) == whole_volume(old visits) }
@@ -159,6 +178,13 @@ fn divide(file: ModelFile, parent: Int, cube: Cube, edit visits: List<Visit>) {
       leads_to_child(file, visits, link, cube)
     }
 
+    invariant every visit in visits {
+      if visit.cube() is some(child) {
+        has_divided_holder(visits, child.link)
+          or 1 + 8 * parent <= child.link < 1 + 8 * parent + octant
+      }
+    }
+
     edge = cube.edge / 2
     bottom = if octant < 4 { cube.bottom } else { cube.bottom + i32(edge) }
     follow(file, Cube { link: u32(1 + 8 * parent + octant), bottom, edge }, edit visits)
@@ -171,9 +197,11 @@ fn divide(file: ModelFile, parent: Int, cube: Cube, edit visits: List<Visit>) {
 
 // Checks the cube's link, and gives the cube to the node that it leads to.
 fn follow(file: ModelFile, cube: Cube, edit visits: List<Visit>) {
-  proved require is_partial_tree(file, visits) and has_larger_holder(file, visits, cube)
+  proved require is_partial_tree(file, visits) and fits_holder(file, visits, cube)
+  proved require linked_cube(file, visits, cube.link) is none
   claim never panics
   claim terminates
+  claim if fails fault { has_fault(file, fault) }
   claim if succeeds { is_partial_tree(file, visits) }
   claim if succeeds {
     whole_volume(visits) == whole_volume(old visits) + volume(cube.edge)
@@ -200,6 +228,7 @@ fn follow(file: ModelFile, cube: Cube, edit visits: List<Visit>) {
   }
 
   if node < file.parent_count and cube.edge == file.frame.smallest_edge {
+    prove is_path(file, path_to(file, visits, cube))
     fail Fault { at, problem: :too_deep(target) }
   }
 
@@ -210,6 +239,7 @@ fn follow(file: ModelFile, cube: Cube, edit visits: List<Visit>) {
 // that link's fault, which is more use than the position of one of those parents.
 fn find_shortcut(file: ModelFile, visits: [Visit]) -> Fault? {
   proved require is_partial_tree(file, visits)
+  claim if result is some(fault) { has_fault(file, fault) }
 
   for link in 1..file.link_count() {
     if visits[(link - 1) / 8] is not :unreached { continue }
@@ -225,17 +255,27 @@ fn find_shortcut(file: ModelFile, visits: [Visit]) -> Fault? {
 
 // Whether the node is the cube's parent, or one of that parent's ancestors.
 fn is_within(file: ModelFile, cube: Cube, node: Int, visits: [Visit]) -> Bool {
-  proved require is_partial_tree(file, visits) and has_larger_holder(file, visits, cube)
+  proved require is_partial_tree(file, visits) and fits_holder(file, visits, cube)
   claim never panics
   claim terminates
+  claim if result and file.node_at(file.target(cube.link)) == node { closes_loop(file, cube.link) }
 
   var inner = cube
+  spec var links: [Int] = [Int(cube.link)]
   while inner.link > 0 {
     decreases max_edge - inner.edge
+    invariant fits_holder(file, visits, inner)
+    invariant 0 < links.size <= inner.edge and is_chain(file, links)
+    invariant links[0] == inner.link and links[links.size - 1] == cube.link
 
     parent = (Int(inner.link) - 1) / 8
-    if parent == node { return true }
+    if parent == node {
+      prove if file.node_at(file.target(cube.link)) == node { is_loop(file, links) }
+      return true
+    }
+
     inner = visits[parent].cube() else panic("only a reached parent's links are followed")
+    spec links = [Int(inner.link)] + links
   }
 
   false
@@ -249,22 +289,6 @@ fn Visit.cube(self) -> Cube? {
 }
 
 // The rest is for the claims.
-
-// The parent that a link is in. Link 0 is in the header.
-spec fn holder(link: Int) -> Int { (link - 1) / 8 }
-
-// Each link leads to the parent that holds the next.
-spec fn is_chain(file: ModelFile, links: [Int]) -> Bool {
-  (every link in links { 1 <= link < file.link_count() }) and every i in 1..links.size {
-    file.target(links[i - 1]) == file.node_offset(holder(links[i]))
-  }
-}
-
-spec fn is_loop(file: ModelFile, links: [Int]) -> Bool {
-  links.size > 0
-    and is_chain(file, links)
-    and file.target(links[links.size - 1]) == file.node_offset(holder(links[0]))
-}
 
 spec fn fills(cell: Cell, visit: Visit) -> Bool {
   visit is :whole(cube) and cell.bottom == cube.bottom and cell.edge == cube.edge
@@ -296,23 +320,40 @@ spec fn leads_to_child(file: ModelFile, visits: [Visit], link: Int, parent: Cube
     and child.bottom == parent.bottom + if (link - 1) % 8 < 4 { 0 } else { Int(child.edge) }
 }
 
-spec fn has_larger_holder(file: ModelFile, visits: [Visit], cube: Cube) -> Bool {
+// The cube is the whole one, or has half the edge of the parent that holds its link.
+spec fn fits_holder(file: ModelFile, visits: [Visit], cube: Cube) -> Bool {
   cube.link < file.link_count()
     and visits.size == file.node_count()
-    and (cube.link == 0
-      or (visits[holder(cube.link)].cube() is some(outer) and outer.edge > cube.edge))
+    and if cube.link == 0 {
+      cube.edge == file.frame.edge()
+    } else {
+      visits[holder(cube.link)].cube() is some(outer) and outer.edge == 2 * cube.edge
+    }
 }
 
 // What holds of the nodes that have been reached so far.
 spec fn is_partial_tree(file: ModelFile, visits: [Visit]) -> Bool {
   visits.size == file.node_count()
-    and (every visit in visits {
-      if visit.cube() is some(cube) { has_larger_holder(file, visits, cube) }
+    and (every node, visit in visits {
+      if visit.cube() is some(cube) {
+        fits_holder(file, visits, cube) and file.target(cube.link) == file.node_offset(node)
+      }
     })
     and (every node in file.parent_count..visits.size { visits[node] is not :divided(_) })
     and every link in 1..file.link_count() {
       if visits[holder(link)] is :divided(parent) { leads_to_child(file, visits, link, parent) }
     }
+}
+
+// No link of a parent that's still whole has been followed.
+spec fn has_divided_holders(visits: [Visit]) -> Bool {
+  every visit in visits {
+    if visit.cube() is some(cube) { has_divided_holder(visits, cube.link) }
+  }
+}
+
+spec fn has_divided_holder(visits: [Visit], link: Int) -> Bool {
+  link <= 0 or (holder(link) < visits.size and visits[holder(link)] is :divided(_))
 }
 
 spec fn is_divisible(file: ModelFile, cube: Cube, edge: Int) -> Bool {
@@ -332,17 +373,4 @@ spec fn is_kept_or_new(
     or (earlier[node] is :unreached
       and now[node] is :whole(cube)
       and (node >= file.parent_count or is_divisible(file, cube, edge)))
-}
-
-// Cubes get smaller along a chain of links, so it can't come back to where it began.
-proof fn chain_shrinks(file: ModelFile, visits: [Visit], links: [Int]) {
-  require is_partial_tree(file, visits)
-  require every node in 0..file.parent_count { visits[node] is :divided(_) }
-  claim if links.size > 0 and is_chain(file, links) {
-    visits[holder(links[0])] is :divided(first)
-      and linked_cube(file, visits, links[links.size - 1]) is some(last)
-      and last.edge < first.edge
-  }
-
-  if links.size > 1 { chain_shrinks(file, visits, links[..links.size - 1]) }
 }
