@@ -3,6 +3,24 @@
 import ./fault { Fault }
 import ./model_file { ModelFile }
 
+pub spec fn is_sound(file: ModelFile) -> Bool {
+  (every link in 0..file.link_count() { file.node_at(file.target(link)) is not none })
+    and (every link in 0..file.link_count() {
+      every other in 0..link { file.target(link) != file.target(other) }
+    })
+    and (every links: [Int] { not is_loop(file, links) })
+    and (every node in 0..file.node_count() { is_reachable(file, node) })
+    and (every link in 0..file.link_count() { not divides_smallest_cell(file, link) })
+    and every leaf in 0..file.leaf_count {
+      file.bytes.le32(grade_offset(file, leaf)) is some(grade) and grade <= 1_000_000
+    }
+}
+
+// Each kind of fault breaks one of the rules.
+pub proof fn fault_is_unsound(file: ModelFile, fault: Fault) {
+  claim if has_fault(file, fault) { not is_sound(file) }
+}
+
 // The file has this fault, at this position.
 pub spec fn has_fault(file: ModelFile, fault: Fault) -> Bool {
   link = (fault.at - 24) / 4

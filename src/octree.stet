@@ -21,6 +21,11 @@ pub fn read_cells(file: ModelFile) -> List<Cell> {
   claim never panics
   claim terminates
 
+  // Every sound file is accepted, and no other.
+  claim succeeds == node_rules.is_sound(file) by {
+    if fails fault { node_rules.fault_is_unsound(file, fault) }
+  }
+
   // A refusal names a fault that the file has, at the position that it gives.
   claim if fails fault { has_fault(file, fault) }
 
@@ -56,6 +61,19 @@ pub fn read_cells(file: ModelFile) -> List<Cell> {
 
   visits = visit_nodes(file)
   prove every links: [Int] { not is_loop(file, links) } by { chain_shrinks(file, visits, links) }
+  prove every node in 0..file.node_count() { node_rules.is_reachable(file, node) } by {
+    if visits[node].cube() is some(cube) {
+      prove is_path_to(file, path_to(file, visits, cube), node)
+    }
+  }
+
+  prove every links: [Int] {
+    every node in 0..file.parent_count {
+      if is_path_to(file, links, node) { edge_at_end(file, links) != file.frame.smallest_edge }
+    }
+  } by {
+    path_is_visited(file, visits, links)
+  }
 
   var cells = List<Cell>()
   cells.reserve(file.leaf_count)
@@ -340,6 +358,9 @@ spec fn is_partial_tree(file: ModelFile, visits: [Visit]) -> Bool {
       }
     })
     and (every node in file.parent_count..visits.size { visits[node] is not :divided(_) })
+    and (every node in 0..file.parent_count {
+      if visits[node].cube() is some(cube) { cube.edge != file.frame.smallest_edge }
+    })
     and every link in 1..file.link_count() {
       if visits[holder(link)] is :divided(parent) { leads_to_child(file, visits, link, parent) }
     }
