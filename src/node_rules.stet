@@ -102,3 +102,10 @@ pub spec fn is_path_to(file: ModelFile, links: [Int], node: Int) -> Bool {
 pub spec fn edge_at_end(file: ModelFile, links: [Int]) -> Int {
   if links.size <= 1 { file.frame.edge() } else { edge_at_end(file, links[..links.size - 1]) / 2 }
 }
+
+// The elevation of that cube's base. A parent's children 4 to 7 are its upper half.
+pub spec fn bottom_at_end(file: ModelFile, links: [Int]) -> Int {
+  if links.size <= 1 { return file.frame.base }
+  is_upper = (links[links.size - 1] - 1) % 8 >= 4
+  bottom_at_end(file, links[..links.size - 1]) + if is_upper { edge_at_end(file, links) } else { 0 }
+}

@@ -6,7 +6,8 @@ import ./fault { Fault, Problem }
 import ./layout
 import ./model_file { ModelFile }
 import ./node_rules {
-  closes_loop, edge_at_end, has_fault, holder, is_chain, is_loop, is_path, is_path_to,
+  bottom_at_end, closes_loop, edge_at_end, has_fault, holder, is_chain, is_loop, is_path,
+  is_path_to,
 }
 import ./rock { Cell, Edge, max_edge }
 
@@ -54,9 +55,15 @@ pub fn read_cells(file: ModelFile) -> List<Cell> {
     result.sum(cell => volume(cell.edge)) == volume(file.frame.edge())
   }
 
-  // Each cell is where the links put its leaf.
+  // Each cell is where the path from the root puts its leaf.
   claim if succeeds {
-    every leaf, cell in result { fills(cell, visit_nodes(file)[file.parent_count + leaf]) }
+    every links: [Int] {
+      every leaf, cell in result {
+        if is_path_to(file, links, file.parent_count + leaf) {
+          cell.bottom == bottom_at_end(file, links) and cell.edge == edge_at_end(file, links)
+        }
+      }
+    }
   }
 
   visits = visit_nodes(file)
@@ -68,9 +75,7 @@ pub fn read_cells(file: ModelFile) -> List<Cell> {
   }
 
   prove every links: [Int] {
-    every node in 0..file.parent_count {
-      if is_path_to(file, links, node) { edge_at_end(file, links) != file.frame.smallest_edge }
-    }
+    if is_path(file, links) { ends_at_its_cube(file, visits, links) }
   } by {
     path_is_visited(file, visits, links)
   }
@@ -79,6 +84,7 @@ pub fn read_cells(file: ModelFile) -> List<Cell> {
   cells.reserve(file.leaf_count)
   for leaf in 0..file.leaf_count {
     invariant cells.size == leaf
+    invariant every done, cell in cells { fills(cell, visits[file.parent_count + done]) }
     invariant cells.sum(cell => volume(cell.edge))
       == whole_volume(visits[..file.parent_count + leaf])
 

@@ -31,10 +31,14 @@ spec fn path_to(file: ModelFile, visits: [Visit], cube: Cube) -> [Int] {
 proof fn path_is_visited(file: ModelFile, visits: [Visit], links: [Int]) {
   require is_partial_tree(file, visits) and has_root(file, visits)
   require every node in 0..file.parent_count { visits[node] is not :whole(_) }
-  claim if is_path(file, links) {
-    linked_cube(file, visits, links[links.size - 1]) is some(cube)
-      and cube.edge == edge_at_end(file, links)
-  }
+  claim if is_path(file, links) { ends_at_its_cube(file, visits, links) }
 
   if links.size > 1 { path_is_visited(file, visits, links[..links.size - 1]) }
+}
+
+spec fn ends_at_its_cube(file: ModelFile, visits: [Visit], links: [Int]) -> Bool {
+  links.size > 0
+    and linked_cube(file, visits, links[links.size - 1]) is some(cube)
+    and cube.edge == edge_at_end(file, links)
+    and cube.bottom == bottom_at_end(file, links)
 }
