@@ -36,6 +36,8 @@ const exit_write_failed = 3
 data Failure { exit_code: u8, message: Text }
 
 fn load_cells(model: cli.File) -> List<Cell> {
+  claim if succeeds { rock.fit_in_largest_cube(result) }
+
   bytes = io.read(model.path(), max_bytes: layout.max_file_size) catch e {
     fail Failure { exit_code: exit_bad_input, message: "{e}" }
   }

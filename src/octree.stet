@@ -9,7 +9,7 @@ import ./node_rules {
   bottom_at_end, closes_loop, edge_at_end, has_fault, holder, is_chain, is_loop, is_path,
   is_path_to,
 }
-import ./rock { Cell, Edge, max_edge }
+import ./rock { Cell, Edge, max_edge, volume }
 
 // The space that a node fills, in millimetres, and the number of the link that leads to it.
 data Cube { link: u32, bottom: i32, edge: Edge } where Int(bottom) + edge <= 2 * max_edge
@@ -54,6 +54,8 @@ pub fn read_cells(file: ModelFile) -> List<Cell> {
   claim if succeeds {
     result.sum(cell => volume(cell.edge)) == volume(file.frame.edge())
   }
+
+  claim if succeeds { rock.fit_in_largest_cube(result) }
 
   // Each cell is where the path from the root puts its leaf.
   claim if succeeds {
@@ -317,8 +319,6 @@ fn Visit.cube(self) -> Cube? {
 spec fn fills(cell: Cell, visit: Visit) -> Bool {
   visit is :whole(cube) and cell.bottom == cube.bottom and cell.edge == cube.edge
 }
-
-spec fn volume(edge: Int) -> Int { edge * edge * edge }
 
 spec fn whole_volume(visits: [Visit]) -> Int {
   visits.sum(visit => if visit is :whole(cube) { volume(cube.edge) } else { 0 })

@@ -8,6 +8,9 @@ pub const max_edge = 1_000_000_000
 // The grade of pure mineral, in parts per million.
 pub const pure_grade = 1_000_000
 
+// The mass of that cube, in micrograms.
+pub const max_mass: i128 = 65_535 * i128(max_edge) * max_edge * max_edge
+
 pub type Edge = u32 where 1 <= it <= max_edge  // millimetres
 pub type Grade = u32 where it <= pure_grade    // parts per million, by mass
 
@@ -20,15 +23,28 @@ pub data Cell { bottom: i32, edge: Edge, rock: Rock }
 
 pub fn Cell.top(self) -> Int { Int(@bottom) + @edge }
 
+pub spec fn volume(edge: Int) -> Int { edge * edge * edge }
+
+pub spec fn fit_in_largest_cube(cells: [Cell]) -> Bool {
+  cells.sum(cell => volume(cell.edge)) <= volume(max_edge)
+}
+
 // Some rock. Its mass is in micrograms, which is cubic millimetres times kilograms per cubic metre.
 // `mineral` is mass times grade, which is the useful mineral in picograms.
 pub data Amount { mass: i128 = 0, mineral: i128 = 0 }
 
+// Whether real rock could have this mass and mineral, and weigh no more than `limit`.
+pub spec fn Amount.is_up_to(self, limit: Int) -> Bool {
+  0 <= @mass <= limit and 0 <= @mineral <= @mass * pure_grade
+}
+
 // Returns the rock in a horizontal slab of the cell that is `height` millimetres thick.
 pub fn Cell.slab(self, height: Int) -> Amount {
   require 0 <= height <= @edge
+  claim never panics
   claim result.mass == @edge * @edge * height * @rock.density
   claim result.mineral == result.mass * @rock.grade
+  claim result.is_up_to(volume(@edge) * @rock.density)
 
   area: Int = @edge * @edge
   mass = i128(area) * height * @rock.density

@@ -2,11 +2,14 @@
 // so the first is below the benches and the last is above them.
 import ./cuts { Cuts }
 import ./plan { Plan }
-import ./rock { Amount, Cell }
+import ./rock { Amount, Cell, fit_in_largest_cube, max_mass, volume }
 
 // Returns the rock in each band and layer, as `result[band][layer]`.
 pub fn tally(cells: [Cell], plan: Plan) -> List<List<Amount>> {
-  claim has_shape(result, plan)
+  proved require fit_in_largest_cube(cells)
+  claim never panics
+  claim terminates
+  claim is_tally(result, plan)
 
   // Each entry has the part of each cell of its band that lies in its layer, and nothing else.
   claim every band in 0..result.size {
@@ -35,6 +38,17 @@ pub fn tally(cells: [Cell], plan: Plan) -> List<List<Amount>> {
     invariant bands.sum(layers => total_mass(layers))
       == cells[..at].sum(done => slab_mass(done, done.edge))
 
+    invariant bands.sum(layers => total_mass(layers))
+      <= 65_535 * cells[..at].sum(done => volume(done.edge))
+    invariant every layers in bands {
+      every amount in layers {
+        amount.is_up_to(65_535 * cells[..at].sum(done => volume(done.edge)))
+      }
+    }
+
+    prove cells[..at].sum(done => volume(done.edge)) + volume(cell.edge)
+      <= cells.sum(each => volume(each.edge))
+    prove slab_mass(cell, cell.edge) <= 65_535 * volume(cell.edge)
     spread(cell, plan.elevations, edit bands[plan.cutoffs.interval_of(cell.rock.grade)])
   }
 
@@ -44,6 +58,13 @@ pub fn tally(cells: [Cell], plan: Plan) -> List<List<Amount>> {
 // Adds a cell to the layers that it reaches into, from its bottom up.
 fn spread(cell: Cell, elevations: Cuts, edit layers: List<Amount>) {
   require layers.size == elevations.points.size + 1
+  proved require every amount in layers { amount.is_up_to(max_mass - slab_mass(cell, cell.edge)) }
+  claim never panics
+  claim terminates
+  claim every i, amount in layers {
+    amount.is_up_to((old layers)[i].mass + slab_mass(cell, cell.edge))
+  }
+
   claim layers.size == (old layers).size
   claim every i in 0..layers.size {
     has_gained(layers[i], (old layers)[i], cell, height_in(cell, elevations, i))
@@ -63,6 +84,8 @@ fn spread(cell: Cell, elevations: Cuts, edit layers: List<Amount>) {
 
     invariant total_mass(layers) == total_mass(old layers) + slab_mass(cell, low - cell.bottom)
 
+    invariant every i in layer..layers.size { layers[i] == (old layers)[i] }
+
     high = elevations.points[layer]
     layers[layer] = layers[layer].plus(cell.slab(high - low))
     prove has_gained(layers[layer], (old layers)[layer], cell, high - low)
@@ -73,6 +96,15 @@ fn spread(cell: Cell, elevations: Cuts, edit layers: List<Amount>) {
   prove cell.top() - low == height_in(cell, elevations, layer)
   prove every i in layer + 1..layers.size { height_in(cell, elevations, i) == 0 }
   layers[layer] = layers[layer].plus(cell.slab(cell.top() - low))
+}
+
+// There's an amount for each band and layer, and any total of them fits in an Amount.
+pub spec fn is_tally(bands: [List<Amount>], plan: Plan) -> Bool {
+  has_shape(bands, plan)
+    and (every layers in bands {
+      every amount in layers { amount.is_up_to(max_mass) }
+    })
+    and bands.sum(layers => total_mass(layers)) <= max_mass
 }
 
 spec fn has_shape(bands: [List<Amount>], plan: Plan) -> Bool {
