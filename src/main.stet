@@ -49,6 +49,7 @@ fn load_cells(model: cli.File) -> List<Cell> {
 
 fn print_table(model: cli.File, options: TableOptions) {
   claim never uses files except [files.read]
+  claim never panics
 
   // A table that couldn't be written never passes for a success, or for a bad model or argument.
   claim if io.with_stdout failed _ { fails Failure { exit_code: 3, .. } }
@@ -82,6 +83,20 @@ fn run(command: Command) {
 fn main() -> u8 {
   // The only write is one that fails if the file exists, so a planner's model is never replaced.
   claim never uses files except [files.read, io.save_new]
+
+  // The exceptions only make the five samples. Those depend on no input, and the tests make them
+  // all.
+  claim never panics except [
+    samples.hill_node,
+    samples.hill_rock,
+    samples.beds_with_last_link,
+    writer.encode,
+    writer.count_parents,
+    writer.Sections.add,
+    prelude.Slice.sum,
+    "deep recursion",
+    "deep values",
+  ]
 
   claim if io.with_stdout failed _ or io.save_new failed _ { result == 3 }
 

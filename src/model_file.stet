@@ -28,6 +28,7 @@ pub type ModelFile {
 
 pub fn ModelFile.new(bytes: [u8]) -> ModelFile {
   claim never panics
+  claim terminates
   claim if succeeds { result.bytes == bytes }
   claim if succeeds { result.frame.edge() == header_rules.cube_edge(bytes) }
   claim succeeds == header_rules.is_sound(bytes)

@@ -8,10 +8,16 @@ pub type Percent = Decimal(4)  // Its units are parts per million.
 // Elevations are in millimetres, and cut-offs in parts per million.
 pub data Plan { elevations: Cuts, cutoffs: Cuts }
 
+pub spec fn Plan.has_bench(self) -> Bool { @elevations.points.size >= 2 }
+
 pub data BadPlan { message: Text }
 
 // Each argument is a list of numbers with commas between them, in any order.
 pub fn Plan.parse(benches: Str, bands: Str) -> Plan {
+  claim never panics
+  claim terminates
+  claim if succeeds { result.has_bench() }
+
   Plan { elevations: parse_elevations(benches), cutoffs: parse_cutoffs(bands) }
 }
 

@@ -137,4 +137,4 @@ spec fn has_gained(now: Amount, earlier: Amount, cell: Cell, height: Int) -> Boo
     and now.mineral == earlier.mineral + slab_mass(cell, height) * cell.rock.grade
 }
 
-spec fn total_mass(layers: [Amount]) -> Int { layers.sum(amount => amount.mass) }
+pub spec fn total_mass(layers: [Amount]) -> Int { layers.sum(amount => amount.mass) }
