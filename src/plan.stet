@@ -60,11 +60,23 @@ fn parse_cutoffs(list: Str) -> Cuts {
 
 // Returns a layer's floor and ceiling. The layers outside the benches have only one of them.
 pub fn Plan.layer_limits(self, layer: Int) -> (Int?, Int?) {
+  claim if 0 <= layer <= @elevations.points.size {
+    every z: Int {
+      @elevations.is_in(z, layer) == ((result.0 else z) <= z and z < (result.1 else z + 1))
+    }
+  }
+
   (@elevations.points.get(layer - 1), @elevations.points.get(layer))
 }
 
 // Returns the grades that a band runs from and to.
 pub fn Plan.band_limits(self, band: Int) -> (Int, Int) {
+  claim if 0 <= band <= @cutoffs.points.size {
+    every grade in 0..1_000_000 {
+      @cutoffs.is_in(grade, band) == (result.0 <= grade < result.1)
+    }
+  }
+
   (@cutoffs.points.get(band - 1) else 0, @cutoffs.points.get(band) else pure_grade)
 }
 

@@ -7,24 +7,75 @@ import ./tally { is_tally, total_mass }
 
 const micrograms_per_kilogram = 1_000_000_000
 
-// `bands` is a tally, as `bands[band][layer]`. The benches are listed from the top down, in the
-// order that they're dug.
+// A group of the table's rows: the rock in a bench, or in some other run of layers.
+data Section { name: Text, by_band: List<Amount> }
+
+// `bands` is a tally, as `bands[band][layer]`.
 pub fn as_table(bands: [List<Amount>], plan: Plan) -> Text {
   proved require is_tally(bands, plan) and plan.has_bench()
   claim never panics
   claim terminates
 
-  above = plan.elevations.interval_count() - 1
   var rows: List<List<Text>> = [["Bench (m)", "Band (%)", "Tonnes", "Grade (%)"]]
-  for bench in reverse 1..above {
-    rows.append(section(layer_name(plan, bench), add_layers(bands, bench, bench), plan))
+  for section in sections(bands, plan) { rows.append(section_rows(section, plan)) }
+  unicode.format_table(rows, [:left, :left, :right, :right])
+}
+
+// The benches are listed from the top down, in the order that they're dug.
+fn sections(bands: [List<Amount>], plan: Plan) -> List<Section> {
+  proved require is_tally(bands, plan) and plan.has_bench()
+  spec benches = plan.elevations.points.size - 1
+  claim never panics
+  claim result.size == benches + 4
+  claim every section in result {
+    section.by_band.size == bands.size and can_add(section.by_band)
   }
 
-  rows.append(section("All benches", add_layers(bands, 1, above - 1), plan))
-  rows.append(section(layer_name(plan, above), add_layers(bands, above, above), plan))
-  rows.append(section(layer_name(plan, 0), add_layers(bands, 0, 0), plan))
-  rows.append(section("Whole model", add_layers(bands, 0, above), plan))
-  unicode.format_table(rows, [:left, :left, :right, :right])
+  claim every i in 0..benches {
+    result[i].name == layer_name(plan, benches - i)
+      and adds_up(result[i], bands, benches - i, benches - i)
+  }
+
+  claim result[benches].name == "All benches" and adds_up(result[benches], bands, 1, benches)
+  claim result[benches + 1].name == layer_name(plan, benches + 1)
+    and adds_up(result[benches + 1], bands, benches + 1, benches + 1)
+  claim result[benches + 2].name == layer_name(plan, 0)
+    and adds_up(result[benches + 2], bands, 0, 0)
+  claim result[benches + 3].name == "Whole model"
+    and adds_up(result[benches + 3], bands, 0, benches + 1)
+
+  // No rock is left out or shown twice.
+  claim result[..benches].sum(section => mass_of(section)) == mass_of(result[benches])
+  claim mass_of(result[benches]) + mass_of(result[benches + 1]) + mass_of(result[benches + 2])
+    == mass_of(result[benches + 3])
+  claim mass_of(result[benches + 3]) == bands.sum(layers => total_mass(layers))
+
+  above = plan.elevations.interval_count() - 1
+  var list = List<Section>()
+  for bench in reverse 1..above {
+    invariant list.size == above - bench
+    invariant every section in list {
+      section.by_band.size == bands.size and can_add(section.by_band)
+    }
+
+    invariant every i, section in list {
+      section.name == layer_name(plan, benches - i)
+        and adds_up(section, bands, benches - i, benches - i)
+    }
+
+    invariant list.sum(section => mass_of(section)) == mass_in(bands, bench, above)
+
+    proof runs_join(bands, bench, bench + 1, above)
+    list.push(add_layers(layer_name(plan, bench), bands, bench, bench))
+  }
+
+  proof runs_join(bands, 0, 1, above)
+  proof runs_join(bands, 0, above, above + 1)
+  list.push(add_layers("All benches", bands, 1, above - 1))
+  list.push(add_layers(layer_name(plan, above), bands, above, above))
+  list.push(add_layers(layer_name(plan, 0), bands, 0, 0))
+  list.push(add_layers("Whole model", bands, 0, above))
+  list
 }
 
 // Has one row for each layer and band, and no totals, so a spreadsheet's sum counts the rock once.
@@ -56,17 +107,18 @@ pub fn as_csv(bands: [List<Amount>], plan: Plan) -> Text {
 }
 
 // Returns each band's rock in the layers from `first` to `last`.
-fn add_layers(bands: [List<Amount>], first: Int, last: Int) -> List<Amount> {
+fn add_layers(name: Str, bands: [List<Amount>], first: Int, last: Int) -> Section {
   proved require every layers in bands { 0 <= first <= last < layers.size and can_add(layers) }
   proved require bands.sum(layers => total_mass(layers)) <= max_mass
   claim never panics
-  claim result.size == bands.size and can_add(result)
+  claim result.name == name and adds_up(result, bands, first, last) and can_add(result.by_band)
+  claim mass_of(result) == mass_in(bands, first, last + 1)
 
   totals = bands.map(layers => total(layers[first..last + 1]))
   prove every band, layers in bands { totals[band].mass <= total_mass(layers) }
   prove total_mass(totals) == bands.sum(layers => total_mass(layers[first..last + 1]))
   proof sum_le(bands, layers => total_mass(layers[first..last + 1]), layers => total_mass(layers))
-  totals
+  Section { name, by_band: totals }
 }
 
 fn total(amounts: [Amount]) -> Amount {
@@ -87,17 +139,17 @@ fn total(amounts: [Amount]) -> Amount {
 }
 
 // Returns a blank row, a row for each band, and their total if there's more than one.
-fn section(name: Str, by_band: [Amount], plan: Plan) -> List<List<Text>> {
-  proved require can_add(by_band)
+fn section_rows(section: Section, plan: Plan) -> List<List<Text>> {
+  proved require can_add(section.by_band)
   claim never panics
 
   var rows: List<List<Text>> = [[]]
-  for band, amount in by_band {
+  for band, amount in section.by_band {
     (low, high) = plan.band_limits(band)
-    rows.push(row(name, "{percent_text(low)} to {percent_text(high)}", amount))
+    rows.push(row(section.name, "{percent_text(low)} to {percent_text(high)}", amount))
   }
 
-  if by_band.size > 1 { rows.push(row(name, "all", total(by_band))) }
+  if section.by_band.size > 1 { rows.push(row(section.name, "all", total(section.by_band))) }
   rows
 }
 
@@ -109,6 +161,9 @@ fn row(name: Str, band: Str, amount: Amount) -> List<Text> {
 }
 
 fn layer_name(plan: Plan, layer: Int) -> Text {
+  require plan.elevations.points.size >= 2 and 0 <= layer <= plan.elevations.points.size
+  claim never panics
+
   match plan.layer_limits(layer) {
     (some(floor), some(ceiling)) => "{metres_text(floor)} to {metres_text(ceiling)}"
     (some(floor), none) => "Above {metres_text(floor)}"
@@ -131,6 +186,29 @@ fn grade_text(amount: Amount) -> Text? {
   claim never panics
 
   Percent.units(Int(try amount.average_grade())).text()
+}
+
+// The rest is for the claims.
+
+// For each band, the section has just the tally's rock in the layers from `first` to `last`.
+spec fn adds_up(section: Section, bands: [List<Amount>], first: Int, last: Int) -> Bool {
+  section.by_band.size == bands.size and every band, layers in bands {
+    0 <= first <= last < layers.size
+      and section.by_band[band].mass == layers[first..last + 1].sum(amount => amount.mass)
+      and section.by_band[band].mineral == layers[first..last + 1].sum(amount => amount.mineral)
+  }
+}
+
+spec fn mass_of(section: Section) -> Int { total_mass(section.by_band) }
+
+// The mass of all the bands in the layers `from..to`.
+spec fn mass_in(bands: [List<Amount>], from: Int, to: Int) -> Int {
+  bands.sum(layers => if 0 <= from <= to <= layers.size { total_mass(layers[from..to]) } else { 0 })
+}
+
+proof fn runs_join(bands: [List<Amount>], from: Int, middle: Int, to: Int) {
+  require every layers in bands { 0 <= from <= middle <= to <= layers.size }
+  claim mass_in(bands, from, middle) + mass_in(bands, middle, to) == mass_in(bands, from, to)
 }
 
 spec fn can_add(amounts: [Amount]) -> Bool {
