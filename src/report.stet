@@ -16,9 +16,33 @@ pub fn as_table(bands: [List<Amount>], plan: Plan) -> Text {
   claim never panics
   claim terminates
 
+  unicode.format_table(table_rows(sections(bands, plan), plan), [:left, :left, :right, :right])
+}
+
+// Returns the headings, and then each section's rows.
+fn table_rows(all: [Section], plan: Plan) -> List<List<Text>> {
+  proved require every section in all {
+    section.by_band.size == plan.cutoffs.points.size + 1 and can_add(section.by_band)
+  }
+
+  spec height = section_height(plan.cutoffs.points.size + 1)
+  claim never panics
+  claim result.size == 1 + all.size * height
+  claim every i, section in all {
+    shows_section(result[1 + i * height..1 + (i + 1) * height], section, plan)
+  }
+
   var rows: List<List<Text>> = [["Bench (m)", "Band (%)", "Tonnes", "Grade (%)"]]
-  for section in sections(bands, plan) { rows.append(section_rows(section, plan)) }
-  unicode.format_table(rows, [:left, :left, :right, :right])
+  for done, section in all {
+    invariant rows.size == 1 + done * height
+    invariant every i in 0..done {
+      shows_section(rows[1 + i * height..1 + (i + 1) * height], all[i], plan)
+    }
+
+    rows.append(section_rows(section, plan))
+  }
+
+  rows
 }
 
 // The benches are listed from the top down, in the order that they're dug.
@@ -142,11 +166,11 @@ fn total(amounts: [Amount]) -> Amount {
 fn section_rows(section: Section, plan: Plan) -> List<List<Text>> {
   proved require can_add(section.by_band)
   claim never panics
+  claim shows_section(result, section, plan)
 
   var rows: List<List<Text>> = [[]]
   for band, amount in section.by_band {
-    (low, high) = plan.band_limits(band)
-    rows.push(row(section.name, "{percent_text(low)} to {percent_text(high)}", amount))
+    rows.push(row(section.name, band_name(plan, band), amount))
   }
 
   if section.by_band.size > 1 { rows.push(row(section.name, "all", total(section.by_band))) }
@@ -156,6 +180,7 @@ fn section_rows(section: Section, plan: Plan) -> List<List<Text>> {
 fn row(name: Str, band: Str, amount: Amount) -> List<Text> {
   proved require amount.is_up_to(max_mass)
   claim never panics
+  claim shows(result, name, band, amount.mass, amount.mineral)
 
   [name, band, tonnes_text(amount).with_commas(), grade_text(amount) else "-"]
 }
@@ -172,10 +197,19 @@ fn layer_name(plan: Plan, layer: Int) -> Text {
   }
 }
 
+fn band_name(plan: Plan, band: Size) -> Text {
+  claim never panics
+  claim terminates
+
+  (low, high) = plan.band_limits(band)
+  "{percent_text(low)} to {percent_text(high)}"
+}
+
 // This is to the nearest kilogram. The largest model has too many of those for a Decimal.
 fn tonnes_text(amount: Amount) -> Text {
   proved require amount.is_up_to(max_mass)
   claim never panics
+  claim result == rounded_tonnes(amount.mass)
 
   kilograms = (amount.mass + micrograms_per_kilogram / 2) / micrograms_per_kilogram
   "{kilograms / 1000}.{Int(kilograms % 1000).zero_pad(3)}"
@@ -184,6 +218,8 @@ fn tonnes_text(amount: Amount) -> Text {
 fn grade_text(amount: Amount) -> Text? {
   proved require amount.is_up_to(max_mass)
   claim never panics
+  claim (result is none) == (amount.mass == 0)
+  claim if result is some(text) { text == rounded_percent(amount.mineral, amount.mass) }
 
   Percent.units(Int(try amount.average_grade())).text()
 }
@@ -197,6 +233,43 @@ spec fn adds_up(section: Section, bands: [List<Amount>], first: Int, last: Int) 
       and section.by_band[band].mass == layers[first..last + 1].sum(amount => amount.mass)
       and section.by_band[band].mineral == layers[first..last + 1].sum(amount => amount.mineral)
   }
+}
+
+// To three places, with halves going up.
+spec fn rounded_tonnes(micrograms: Int) -> [u8] {
+  fixed_point_text((2 * micrograms + 1_000_000_000) / 2_000_000_000, 3)
+}
+
+// To four places, with halves going up. It's empty for no rock.
+spec fn rounded_percent(mineral: Int, mass: Int) -> [u8] {
+  if mass == 0 { [] } else { fixed_point_text((2 * mineral + mass) / (2 * mass), 4) }
+}
+
+// A row of the table has these names and figures.
+spec fn shows(cells: [Text], name: Str, band: Str, mass: Int, mineral: Int) -> Bool {
+  cells.size == 4
+    and cells[0] == name
+    and cells[1] == band
+    and (any tonnes: Text {
+      tonnes == rounded_tonnes(mass) and cells[2] == tonnes.with_commas()
+    })
+    and cells[3] == if mass == 0 { "-".bytes } else { rounded_percent(mineral, mass) }
+}
+
+spec fn section_height(band_count: Int) -> Int {
+  if band_count > 1 { band_count + 2 } else { band_count + 1 }
+}
+
+spec fn shows_section(rows: [List<Text>], section: Section, plan: Plan) -> Bool {
+  amounts = section.by_band
+  mineral = amounts.sum(amount => amount.mineral)
+  rows.size == section_height(amounts.size)
+    and rows[0].is_empty()
+    and (every band, amount in amounts {
+      shows(rows[1 + band], section.name, band_name(plan, band), amount.mass, amount.mineral)
+    })
+    and (amounts.size <= 1
+      or shows(rows[rows.size - 1], section.name, "all", mass_of(section), mineral))
 }
 
 spec fn mass_of(section: Section) -> Int { total_mass(section.by_band) }
