@@ -108,26 +108,54 @@ pub fn as_csv(bands: [List<Amount>], plan: Plan) -> Text {
   claim never panics
   claim terminates
 
+  // After the headings, each of the tally's entries is written once, from the top layer down.
+  claim csv.Writer.write_row.calls.size == 1 + plan.elevations.interval_count() * bands.size
+  claim before csv.Writer.write_row(_, cells) {
+    csv.Writer.write_row.calls.size == 0 or any layer in 0..=plan.elevations.points.size {
+      any band in 0..bands.size {
+        csv.Writer.write_row.calls.size
+            == 1 + (plan.elevations.points.size - layer) * bands.size + band
+          and cells == csv_row(plan, layer, band, bands[band][layer])
+      }
+    }
+  }
+
   var out = csv.Writer.for_programs(',', line_ending: :lf)
   out.write_row(["zone", "floor_m", "top_m", "band_from_pct", "band_to_pct", "tonnes", "grade_pct"])
   for layer in reverse 0..plan.elevations.interval_count() {
-    (floor, ceiling) = plan.layer_limits(layer)
-    zone = if floor is none { "below" } else if ceiling is none { "above" } else { "bench" }
+    invariant csv.Writer.write_row.calls.size
+      == 1 + (plan.elevations.interval_count() - layer) * bands.size
+
     for band, layers in bands {
-      (low, high) = plan.band_limits(band)
-      out.write_row([
-        zone,
-        floor.map(metres_text) else "",
-        ceiling.map(metres_text) else "",
-        percent_text(low),
-        percent_text(high),
-        tonnes_text(layers[layer]),
-        grade_text(layers[layer]) else "",
-      ])
+      invariant csv.Writer.write_row.calls.size
+        == 1 + (plan.elevations.points.size - layer) * bands.size + band
+
+      out.write_row(csv_row(plan, layer, band, layers[layer]))
     }
   }
 
   out.take_text()
+}
+
+fn csv_row(plan: Plan, layer: Size, band: Size, amount: Amount) -> List<Text> {
+  proved require amount.is_up_to(max_mass)
+  claim never panics
+  claim terminates
+  claim result.size == 7
+    and result[5] == rounded_tonnes(amount.mass)
+    and result[6] == rounded_percent(amount.mineral, amount.mass)
+
+  (floor, ceiling) = plan.layer_limits(layer)
+  (low, high) = plan.band_limits(band)
+  [
+    if floor is none { "below" } else if ceiling is none { "above" } else { "bench" },
+    floor.map(metres_text) else "",
+    ceiling.map(metres_text) else "",
+    percent_text(low),
+    percent_text(high),
+    tonnes_text(amount),
+    grade_text(amount) else "",
+  ]
 }
 
 // Returns each band's rock in the layers from `first` to `last`.
