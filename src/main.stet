@@ -5,6 +5,7 @@ import system
 import ./fault { Fault }
 import ./layout
 import ./model_file { ModelFile }
+import ./node_rules
 import ./octree
 import ./plan { Plan }
 import ./report
@@ -38,6 +39,18 @@ data Failure { exit_code: u8, message: Text }
 fn load_cells(model: cli.File) -> List<Cell> {
   claim if succeeds { rock.fit_in_largest_cube(result) }
 
+  // Any file under 4 GiB is read, and its bytes alone decide between its cells and exit code 1.
+  claim before io.read(_, max_bytes) { max_bytes == (1 << 32) - 1 }
+  claim io.read.calls.size == 1
+  claim if io.read failed _ { fails Failure { exit_code: 2, .. } }
+  claim every io.read(_, _) returned bytes {
+    if ModelFile(bytes) returns file and node_rules.is_sound(file) {
+      succeeds and result == octree.read_cells(file)
+    } else {
+      fails Failure { exit_code: 1, .. }
+    }
+  }
+
   bytes = io.read(model.path(), max_bytes: layout.max_file_size) catch e {
     fail Failure { exit_code: exit_bad_input, message: "{e}" }
   }
@@ -50,6 +63,20 @@ fn load_cells(model: cli.File) -> List<Cell> {
 fn print_table(model: cli.File, options: TableOptions) {
   claim never uses files except [files.read]
   claim never panics
+
+  // Nothing is printed for a model that's refused. Otherwise it's the report of all its cells.
+  claim before io.with_stdout(_) { load_cells(model) returned _ }
+  claim if succeeds {
+    any load_cells(_) returned cells {
+      Plan.parse(options.benches, options.bands) returns asked
+        and io.printed()
+          == if options.csv {
+            report.as_csv(tally(cells, asked), asked)
+          } else {
+            report.as_table(tally(cells, asked), asked)
+          }
+    }
+  }
 
   // A table that couldn't be written never passes for a success, or for a bad model or argument.
   claim if io.with_stdout failed _ { fails Failure { exit_code: 3, .. } }
@@ -98,6 +125,7 @@ fn main() -> u8 {
     "deep values",
   ]
 
+  claim if ModelFile.new failed _ or octree.read_cells failed _ { result == 1 }
   claim if io.with_stdout failed _ or io.save_new failed _ { result == 3 }
 
   // A second --benches would otherwise replace the first, with no warning.
