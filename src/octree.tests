@@ -78,6 +78,13 @@ test "rock that the root doesn't lead to is refused" {
   expect fault_after([(28, 124), (60, 60)]) == Fault { at: 60, problem: :unreachable }
 }
 
+test "of two faults, the one nearer the root is reported" {
+  // The parent at 92 is now the root, and the one at 28 its child, so the deeper fault comes first
+  // in the file.
+  expect fault_after([(24, 92), (28, 1), (92, 28), (96, 2)])
+    == Fault { at: 96, problem: :out_of_range(2) }
+}
+
 test "a file with no nodes is refused" {
   var bytes = copy sound_file()[..28]
   bytes[16..24].fill(0)

@@ -32,3 +32,24 @@ test "a bench or band with no thickness is refused" {
   expect refusal("10,20,10.0", "50") == "--benches has 10 twice"
   expect refusal("10,20", "7.5,7.50") == "--bands has 7.5 twice"
 }
+
+test "any elevations and cut-offs read back from the way that they're printed" (
+  elevations: Set<Int>,
+  cutoffs: Set<rock.Grade>,
+) {
+  benches = elevations.map(metres_text).join(",")
+  bands = cutoffs.map(cutoff => "{percent_text(cutoff)},").join("") + "100"
+  if elevations.size < 2 {
+    expect Plan.parse(benches, bands) fails BadPlan { .. }
+    return
+  }
+
+  plan = Plan.parse(benches, bands)
+  expect plan.elevations.points == elevations.keys().sorted()
+  expect plan.cutoffs.points
+    == cutoffs.map(cutoff => Int(cutoff)).filter(cutoff => 0 < cutoff < 1_000_000).sorted()
+}
+
+test "cut-offs next to 0 and 100% are kept" {
+  expect Plan.parse("0,1", "99.9999,0.0001").cutoffs.points == [1, 999_999]
+}
