@@ -1,10 +1,12 @@
 #!/usr/bin/env python3
 """Checks the built program against a writer and a sum made from FORMAT.md and SPEC.md alone.
 
-It tries random trees whose nodes are shuffled, the heaviest cube, and a model of 2 million cells.
+It tries random trees whose nodes are shuffled, the heaviest cube, ties, and a model of 2 million
+cells. Each is checked as CSV and as a table, with all its names and totals.
 """
 import os
 import random
+import re
 import struct
 import subprocess
 from fractions import Fraction
@@ -19,31 +21,79 @@ def decimal(value, places):
     return f"{'-' if value < 0 else ''}{units // 10**places}.{units % 10**places:0{places}}"
 
 
-def expected_figures(cells, elevations, cutoffs):
-    """Each cell is (bottom in mm, edge in mm, density in kg/m3, grade in ppm)."""
-    floors = [-(10**12)] + elevations + [10**12]
-    grades = [0] + cutoffs + [10**6 + 1]
-    for floor, top in reversed(list(zip(floors, floors[1:]))):
-        for low, high in zip(grades, grades[1:]):
-            tonnes = mineral = 0
-            for bottom, edge, density, grade in cells:
-                inside = Fraction(min(top, bottom + edge) - max(floor, bottom), edge)
-                if inside > 0 and low <= grade < high:
-                    part = Fraction(edge, 1000) ** 3 * Fraction(density, 1000) * inside
-                    tonnes += part
-                    mineral += part * Fraction(grade, 10**4)
-            yield [decimal(tonnes, 3), decimal(mineral / tonnes, 4) if tonnes else ""]
+def short_decimal(units, places):
+    return decimal(Fraction(units, 10**places), places).rstrip("0").rstrip(".")
+
+
+def metres(mm):
+    return "" if mm is None else short_decimal(mm, 3)
+
+
+def figures(cells, floor, top, low, high):
+    """Returns the tonnes and grade between two elevations and two grades. None is no limit.
+
+    Each cell is (bottom in mm, edge in mm, density in kg/m3, grade in ppm).
+    """
+    tonnes = mineral = 0
+    for bottom, edge, density, grade in cells:
+        start = bottom if floor is None else max(floor, bottom)
+        end = bottom + edge if top is None else min(top, bottom + edge)
+        if start < end and (low <= grade < high or grade == high == 10**6):
+            part = Fraction(edge, 1000) ** 3 * Fraction(density, 1000) * Fraction(end - start, edge)
+            tonnes += part
+            mineral += part * Fraction(grade, 10**4)
+    return decimal(tonnes, 3), decimal(mineral / tonnes, 4) if tonnes else ""
+
+
+def from_the_top(elevations):
+    return reversed(list(zip(elevations, elevations[1:])))
+
+
+def expected_csv(cells, elevations, bands):
+    yield "zone,floor_m,top_m,band_from_pct,band_to_pct,tonnes,grade_pct".split(",")
+    for floor, top in from_the_top([None, *elevations, None]):
+        zone = "below" if floor is None else "above" if top is None else "bench"
+        for low, high in bands:
+            limits = [metres(floor), metres(top), short_decimal(low, 4), short_decimal(high, 4)]
+            yield [zone, *limits, *figures(cells, floor, top, low, high)]
+
+
+def expected_table(cells, elevations, bands):
+    """Each total is worked out from the cells, and not from other rows."""
+    lowest, highest = elevations[0], elevations[-1]
+    sections = [(f"{metres(a)} to {metres(b)}", a, b) for a, b in from_the_top(elevations)]
+    sections += [
+        ("All benches", lowest, highest),
+        (f"Above {metres(highest)}", highest, None),
+        (f"Below {metres(lowest)}", None, lowest),
+        ("Whole model", None, None),
+    ]
+    rows = [(f"{short_decimal(a, 4)} to {short_decimal(b, 4)}", a, b) for a, b in bands]
+    if len(bands) > 1:
+        rows.append(("all", 0, 10**6))
+
+    yield ["Bench (m)", "Band (%)", "Tonnes", "Grade (%)"]
+    for name, floor, top in sections:
+        yield [""]
+        for band, low, high in rows:
+            tonnes, grade = figures(cells, floor, top, low, high)
+            yield [name, band, f"{int(tonnes[:-4]):,}{tonnes[-4:]}", grade or "-"]
 
 
 def check(model, cells, elevations, cutoffs):
     with open("model.qbm", "wb") as file:
         file.write(model)
-    benches = ",".join(decimal(Fraction(mm, 1000), 3) for mm in elevations)
-    bands = ",".join(decimal(Fraction(ppm, 10**4), 4) for ppm in cutoffs)
-    command = ["table", "model.qbm", "--csv", "--benches", benches, "--bands", bands]
-    output = subprocess.check_output([os.environ["PROGRAM"]] + command, text=True)
-    figures = [line.split(",")[-2:] for line in output.splitlines()[1:]]
-    assert figures == list(expected_figures(cells, elevations, cutoffs)), (command, output)
+    command = [os.environ["PROGRAM"], "table", "model.qbm"]
+    command += ["--benches", ",".join(decimal(Fraction(mm, 1000), 3) for mm in elevations)]
+    if cutoffs:
+        command += ["--bands", ",".join(decimal(Fraction(ppm, 10**4), 4) for ppm in cutoffs)]
+    bands = list(zip([0, *cutoffs], [*cutoffs, 10**6]))
+
+    formats = [(["--csv"], ",", expected_csv), ([], "  +", expected_table)]
+    for options, separator, expected in formats:
+        output = subprocess.check_output(command + options, text=True)
+        rows = [re.split(separator, line) for line in output.splitlines()]
+        assert rows == list(expected(cells, elevations, bands)), (command, output)
 
 
 def check_random_tree(rng):
@@ -72,12 +122,22 @@ def check_random_tree(rng):
 
     elevations = {rng.choice(cells)[0], *rng.sample(range(base - 9, base + cube_edge + 9), 4)}
     check(model, cells, sorted(elevations), cutoffs)
+    check(model, cells, sorted(rng.sample(sorted(elevations), 2)), cutoffs[: rng.randint(0, 1)])
 
 
 def check_heaviest_cube():
     cube = (10**9, 10**9, 65535, 10**6)
     model = header(cube[0], cube[1], 0, 0, 1, 28) + struct.pack("<HI", *cube[2:])
     check(model, [cube], [0, 10**9 + 1], [500000])
+
+
+def check_halves():
+    """The cube weighs 2.5 kg and averages 2.5 ppm, which would both round down to even."""
+    cells = [(octant // 4 * 50, 50, 2500, 2 + octant % 2) for octant in range(8)]
+    model = header(0, 50, 1, 1, 8, 28) + struct.pack("<8I", *range(60, 108, 6))
+    model += b"".join(struct.pack("<HI", *cell[2:]) for cell in cells)
+    assert figures(cells, None, None, 0, 10**6) == ("0.003", "0.0003")
+    check(model, cells, [0, 100], [])
 
 
 def check_full_tree(levels):
@@ -95,4 +155,5 @@ def check_full_tree(levels):
 for seed in range(200):
     check_random_tree(random.Random(seed))
 check_heaviest_cube()
+check_halves()
 check_full_tree(7)
