@@ -18,12 +18,25 @@ pub fn Plan.parse(benches: Str, bands: Str) -> Plan {
   claim terminates
   claim if succeeds { result.has_bench() }
 
-  Plan { elevations: parse_elevations(benches), cutoffs: parse_cutoffs(bands) }
+  Plan {
+    elevations: parse_elevations(benches.split(',').list()),
+    cutoffs: parse_cutoffs(bands.split(',').list()),
+  }
 }
 
-fn parse_elevations(list: Str) -> Cuts {
+fn parse_elevations(words: [Str]) -> Cuts {
+  claim if succeeds {
+    every z: Int {
+      result.points.has(z) == any word in words { is_elevation(word, z) }
+    }
+  }
+
   var points = List<Int>()
-  for word in list.split(',') {
+  for at, word in words {
+    invariant every z: Int {
+      points.has(z) == any done in words[..at] { is_elevation(done, z) }
+    }
+
     metres = Metres.read(word.trim()) else fail BadPlan {
       message: "--benches: \"{word}\" isn't an elevation in metres, with up to 3 decimal places",
     }
@@ -40,9 +53,19 @@ fn parse_elevations(list: Str) -> Cuts {
   }
 }
 
-fn parse_cutoffs(list: Str) -> Cuts {
+fn parse_cutoffs(words: [Str]) -> Cuts {
+  claim if succeeds {
+    every grade: Int {
+      result.points.has(grade) == any word in words { is_cutoff(word, grade) }
+    }
+  }
+
   var points = List<Int>()
-  for word in list.split(',') {
+  for at, word in words {
+    invariant every grade: Int {
+      points.has(grade) == any done in words[..at] { is_cutoff(done, grade) }
+    }
+
     if Percent.read(word.trim()) is some(percent) and 0 <= percent <= 100 {
       // The bands always run from 0 to 100%, so naming either end cuts nothing.
       if 0 < percent < 100 { points.push(percent.units) }
@@ -86,4 +109,14 @@ pub fn metres_text(millimetres: Int) -> Text {
 
 pub fn percent_text(parts_per_million: Int) -> Text {
   Percent.units(parts_per_million).text().without_trailing_zeros()
+}
+
+// The rest is for the claims.
+
+spec fn is_elevation(word: Str, millimetres: Int) -> Bool {
+  Metres.read(word.trim()) is some(metres) and metres.units == millimetres
+}
+
+spec fn is_cutoff(word: Str, grade: Int) -> Bool {
+  0 < grade < 1_000_000 and Percent.read(word.trim()) is some(percent) and percent.units == grade
 }
