@@ -27,6 +27,12 @@ expect_text out 'Above 0.25   0 to 100   1.920'
 expect_exit 2 "$PROGRAM" table missing --benches 0,1
 expect_text err 'no such file or folder'
 
+# This file is all a hole, so it takes no room.
+truncate -s 4G huge.qbm
+expect_exit 2 "$PROGRAM" table huge.qbm --benches 0,1
+expect_text err 'too large'
+rm huge.qbm
+
 expect_exit 0 "$PROGRAM" --help
 expect_text out usage
 
