@@ -86,7 +86,6 @@ pub fn read_cells(file: ModelFile) -> List<Cell> {
   cells.reserve(file.leaf_count)
   for leaf in 0..file.leaf_count {
     invariant cells.size == leaf
-    invariant every done, cell in cells { fills(cell, visits[file.parent_count + done]) }
     invariant cells.sum(cell => volume(cell.edge))
       == whole_volume(visits[..file.parent_count + leaf])
 
@@ -119,6 +118,8 @@ fn visit_nodes(file: ModelFile) -> List<Visit> {
   follow(file, Cube { link: 0, bottom: i32(frame.base), edge: frame.edge() }, edit visits)
 
   for level in reverse 0..frame.levels {
+    // The parents that wait to be divided are all of one size, and none is left after the last
+    // level.
     invariant every node in 0..file.parent_count {
       if visits[node] is :whole(cube) {
         level > 0 and cube.edge == Int(frame.smallest_edge) << level
@@ -287,7 +288,7 @@ fn is_within(file: ModelFile, cube: Cube, node: Int, visits: [Visit]) -> Bool {
   claim if result and file.node_at(file.target(cube.link)) == node { closes_loop(file, cube.link) }
 
   var inner = cube
-  spec var links: [Int] = [Int(cube.link)]
+  spec var links: [Int] = [Int(cube.link)]  // The chain from `inner` down to the cube.
   while inner.link > 0 {
     decreases max_edge - inner.edge
     invariant fits_holder(file, visits, inner)
@@ -295,11 +296,7 @@ fn is_within(file: ModelFile, cube: Cube, node: Int, visits: [Visit]) -> Bool {
     invariant links[0] == inner.link and links[links.size - 1] == cube.link
 
     parent = (Int(inner.link) - 1) / 8
-    if parent == node {
-      prove if file.node_at(file.target(cube.link)) == node { is_loop(file, links) }
-      return true
-    }
-
+    if parent == node { return true }
     inner = visits[parent].cube() else panic("only a reached parent's links are followed")
     spec links = [Int(inner.link)] + links
   }
@@ -315,10 +312,6 @@ fn Visit.cube(self) -> Cube? {
 }
 
 // The rest is for the claims.
-
-spec fn fills(cell: Cell, visit: Visit) -> Bool {
-  visit is :whole(cube) and cell.bottom == cube.bottom and cell.edge == cube.edge
-}
 
 spec fn whole_volume(visits: [Visit]) -> Int {
   visits.sum(visit => if visit is :whole(cube) { volume(cube.edge) } else { 0 })

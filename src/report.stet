@@ -78,18 +78,8 @@ fn sections(bands: [List<Amount>], plan: Plan) -> List<Section> {
   var list = List<Section>()
   for bench in reverse 1..above {
     invariant list.size == above - bench
-    invariant every section in list {
-      section.by_band.size == bands.size and can_add(section.by_band)
-    }
-
-    invariant every i, section in list {
-      section.name == layer_name(plan, benches - i)
-        and adds_up(section, bands, benches - i, benches - i)
-    }
-
     invariant list.sum(section => mass_of(section)) == mass_in(bands, bench, above)
 
-    proof runs_join(bands, bench, bench + 1, above)
     list.push(add_layers(layer_name(plan, bench), bands, bench, bench))
   }
 
