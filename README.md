@@ -31,26 +31,54 @@ The samples are `beds`, a 20 m cube that you can check by hand, `hill`, a limest
     quarry: bad.qbm: byte 56 (0x38): loop: this link leads back to byte 28, a cube that contains it
 
 It exits with 1 for a corrupt model, 2 for a wrong argument or a file that can't be read, and 3 if it
-can't write. It needs about four times the file's size in memory. The largest model, 406 million
-cells in 4 GiB, takes about 40 seconds.
+can't write. If the reader of a pipe goes away, as with `| head`, it exits quietly with 141. It needs
+about four times the file's size in memory. The largest model, 406 million cells in 4 GiB, takes
+about 40 seconds.
 
 ## What's proved
-- In a file that's accepted, every link leads to the start of a node, no two lead to the same one,
-  and none is part of a loop.
-- Each leaf becomes exactly one cell, with the file's density and grade, and the size and elevation
-  that the links give it. The cells' volumes add up to the whole cube's.
-- Checking the header and following the links can't crash, short of running out of memory, and
-  following the links always ends.
+The proofs suppose that memory doesn't run out. They judge a file by FORMAT.md's rules, as
+src/header_rules.stet and src/node_rules.stet restate them.
+
+**Reading a model**
+- A file that can be read is accepted if it's sound, and only then. So in an accepted file every link
+  leads to the start of a node, no two lead to the same one, and none is part of a loop.
+- Any other file prints no table, and exits with 1. The fault that's found is one that the file has,
+  at the position that's found.
+- The cube's base and size are the header's. Each leaf becomes exactly one cell, with the file's
+  density and grade, and the size and elevation that its path from the root gives it. The cells'
+  volumes add up to the whole cube's.
+
+**Adding up**
+- A list of elevations or cut-offs that's accepted gives just the numbers in it, in order, leaving
+  out cut-offs of 0 and 100.
 - For each band, the tally of a bench, or of the rock above or below them, is exactly the mass and
   mineral of that band's cells between its elevations. The tally's masses add up to the cells' mass.
-- An average grade is mineral over mass, to the nearest part per million.
+- Each of the table's sections and totals is the exact sum of its part of the tally. Before rounding,
+  the benches' masses add up to "All benches". That and the rock above and below add up to "Whole
+  model", which is the tally's mass.
+- The table's rows show those sums, and the CSV has a row for each of the tally's entries. Tonnes are
+  to the nearest kilogram, and a grade is mineral over mass to the nearest part per million, both
+  with halves going up.
+
+**The command**
+- When `table` succeeds, it has printed the report of all the model's cells, and nothing else. When a
+  write is reported to have failed, either command exits with 3.
+- No file or argument can make `table` crash or a sum overflow. Checking the file, adding it up and
+  laying out the report always end.
 - `table` writes no file, and `sample` only writes by a call that refuses an existing file.
 
 ## What's only tested
-- That a sound file is accepted, and that a refusal has the right reason and position.
-- Reading the cube's base and size from the header, reading the arguments, choosing which entries go
-  in each total, and rounding and printing the figures.
-- That the sums don't overflow. The format's limits leave room for them, and each is checked as it's
-  made.
+- Which fault is named when more than one would be true, such as a loop that also shares a node, and
+  the message that gives its reason and position.
+- Passing the arguments to the code that reads them, their units, splitting a list at its commas,
+  and which arguments are refused.
+- The last steps from the rows to the text: the headings, the names of the benches and bands, the
+  commas in tonnes, and joining the rows into a table or CSV. The one line that passes the table's
+  sections on to be laid out is among these.
+- That a full disk or a closed output is reported as a failed write.
+- The samples and the code that writes them, including that it doesn't crash.
 
-test/reference.py compares the built program with a separate writer and exact fractions.
+Speed and memory were only measured by hand.
+
+test/reference.py compares every name and figure that the built program prints, in both formats,
+with a separate writer and exact fractions. test/run.sh tries its exit codes on real files.
