@@ -73,9 +73,30 @@ test "rock that the root doesn't lead to is refused" {
   var bytes = concat([sound_file(), [u8(0); 6]])
   bytes.store_le32(20, 23)
   expect fault_in(bytes) == Fault { at: 256, problem: :unreachable }
+}
 
+test "a loop that the root doesn't lead to is refused, with its link's position" {
   // The parent at 60 is now its own child, and the root has that child's place.
-  expect fault_after([(28, 124), (60, 60)]) == Fault { at: 60, problem: :unreachable }
+  expect fault_after([(28, 124), (60, 60)]) == Fault { at: 60, problem: :loops_back(60) }
+
+  // The parent at 92 is its own child. The one at 60 hangs from it, and has nothing wrong with it.
+  expect fault_after([(28, 208), (92, 60), (56, 214), (96, 92)])
+    == Fault { at: 96, problem: :loops_back(92) }
+
+  // The root and its first child lead to each other, and the header leads to a leaf.
+  expect fault_after([(24, 130), (64, 28)]) == Fault { at: 64, problem: :loops_back(28) }
+}
+
+test "a bad link is named, even in a parent that no link leads to" {
+  (target, problem): (u32, Problem) =
+    each((4096, :out_of_range(4096)), (125, :inside_node(125)), (124, :shared_node(124, 60)))
+  expect fault_after([(28, 130), (64, target)]) == Fault { at: 64, problem }
+}
+
+test "a loop is named before a stray leaf" {
+  var bytes = concat([sound_file(), [u8(0); 6]])
+  for (at, number) in [(20, 23), (56, 214), (96, 92)] { bytes.store_le32(at, u32(number)) }
+  expect fault_in(bytes) == Fault { at: 96, problem: :loops_back(92) }
 }
 
 test "of two faults, the one nearer the root is reported" {
