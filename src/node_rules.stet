@@ -4,16 +4,30 @@ import ./fault { Fault }
 import ./model_file { ModelFile }
 
 pub spec fn is_sound(file: ModelFile) -> Bool {
-  (every link in 0..file.link_count() { file.node_at(file.target(link)) is not none })
-    and (every link in 0..file.link_count() {
-      every other in 0..link { file.target(link) != file.target(other) }
-    })
-    and (every links: [Int] { not is_loop(file, links) })
+  has_sound_links(file)
     and (every node in 0..file.node_count() { is_reachable(file, node) })
     and (every link in 0..file.link_count() { not divides_smallest_cell(file, link) })
     and every leaf in 0..file.leaf_count {
       file.bytes.le32(grade_offset(file, leaf)) is some(grade) and grade <= 1_000_000
     }
+}
+
+// No link misses the start of a node, shares a node or is part of a loop.
+pub spec fn has_sound_links(file: ModelFile) -> Bool {
+  (every link in 0..file.link_count() { file.node_at(file.target(link)) is not none })
+    and (every link in 0..file.link_count() {
+      every other in 0..link { file.target(link) != file.target(other) }
+    })
+    and every links: [Int] { not is_loop(file, links) }
+}
+
+// The fault's position is that of a link, and not of a node or a grade.
+pub spec fn is_link_fault(fault: Fault) -> Bool {
+  fault.problem is :out_of_range(_)
+    | :inside_node(_)
+    | :shared_node(_, _)
+    | :loops_back(_)
+    | :too_deep(_)
 }
 
 // Each kind of fault breaks one of the rules.

@@ -30,6 +30,9 @@ pub fn read_cells(file: ModelFile) -> List<Cell> {
   // A refusal names a fault that the file has, at the position that it gives.
   claim if fails fault { has_fault(file, fault) }
 
+  // If any link is corrupt, wherever it is, the planner is sent to a link.
+  claim if fails fault and not node_rules.has_sound_links(file) { node_rules.is_link_fault(fault) }
+
   // In a file that's accepted, no link is out of range, shares a node or is part of a loop.
   claim if succeeds {
     every link in 0..file.link_count() { file.node_at(file.target(link)) is not none }
