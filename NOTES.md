@@ -22,6 +22,6 @@
 - Every bench and band has a row, even with no rock. Its grade is then `-`, or empty in CSV.
 - An elevation or cut-off that's given twice is refused, and so is a repeated option. A cut-off of 0
   or 100 is ignored, so the top band always includes 100%.
-- Only the first fault is reported, and links are checked from the root down. A loop that the root
-  doesn't lead to is reported as an unreachable node.
+- Only the first fault is reported, and links are checked from the root down. A node is only
+  reported as unreachable if no link is at fault, even among those that the root doesn't lead to.
 - A file of 4 GiB or more counts as one that can't be read.

@@ -44,6 +44,8 @@ src/header_rules.stet and src/node_rules.stet restate them.
   leads to the start of a node, no two lead to the same one, and none is part of a loop.
 - Any other file prints no table, and exits with 1. The fault that's found is one that the file has,
   at the position that's found.
+- If the header is sound and any link is out of range, shares a node or is part of a loop, the fault
+  that's found is a link's, whether or not the root leads to it.
 - The cube's base and size are the header's. Each leaf becomes exactly one cell, with the file's
   density and grade, and the size and elevation that its path from the root gives it. The cells'
   volumes add up to the whole cube's.

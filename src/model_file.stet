@@ -5,7 +5,7 @@
 //
 // The claims here use FORMAT.md's own numbers, so that they don't share a slip in the constants.
 
-import ./fault { Fault }
+import ./fault { Fault, Problem }
 import ./header_rules
 import ./layout { Base, Frame, Levels, header_size, leaf_size, link_size, parent_size }
 import ./node_rules
@@ -116,6 +116,20 @@ pub fn ModelFile.target(self, link: Int) -> u32 {
   claim @bytes.le32(24 + 4 * link) == result
 
   @bytes.load_le32(@link_offset(link))
+}
+
+// Returns the node that a link leads to.
+pub fn ModelFile.linked_node(self, link: Int) -> Size {
+  require 0 <= link < @link_count()
+  claim if succeeds { @node_at(@target(link)) == result }
+  claim if fails fault { node_rules.has_link_fault(self, fault) }
+
+  target = @target(link)
+  @node_at(target) else {
+    is_in_range = header_size <= target < @bytes.size
+    problem: Problem = if is_in_range { :inside_node(target) } else { :out_of_range(target) }
+    fail Fault { at: @link_offset(link), problem }
+  }
 }
 
 pub fn ModelFile.rock(self, leaf: Int) -> Rock {

@@ -21,15 +21,6 @@ pub spec fn has_sound_links(file: ModelFile) -> Bool {
     and every links: [Int] { not is_loop(file, links) }
 }
 
-// The fault's position is that of a link, and not of a node or a grade.
-pub spec fn is_link_fault(fault: Fault) -> Bool {
-  fault.problem is :out_of_range(_)
-    | :inside_node(_)
-    | :shared_node(_, _)
-    | :loops_back(_)
-    | :too_deep(_)
-}
-
 // Each kind of fault breaks one of the rules.
 pub proof fn fault_is_unsound(file: ModelFile, fault: Fault) {
   claim if has_fault(file, fault) { not is_sound(file) }
@@ -57,6 +48,16 @@ pub spec fn has_fault(file: ModelFile, fault: Fault) -> Bool {
     }
     else => false
   }
+}
+
+// The file has this fault, and its position is that of a link.
+pub spec fn has_link_fault(file: ModelFile, fault: Fault) -> Bool {
+  has_fault(file, fault)
+    and fault.problem is :out_of_range(_)
+      | :inside_node(_)
+      | :shared_node(_, _)
+      | :loops_back(_)
+      | :too_deep(_)
 }
 
 // There's a link at this offset, and it holds this target.

@@ -3,11 +3,11 @@
 part proofs/octree
 
 import ./fault { Fault, Problem }
-import ./layout
+import ./link_check
 import ./model_file { ModelFile }
 import ./node_rules {
-  bottom_at_end, closes_loop, edge_at_end, has_fault, holder, is_chain, is_loop, is_path,
-  is_path_to,
+  bottom_at_end, closes_loop, edge_at_end, has_fault, has_link_fault, holder, is_chain, is_loop,
+  is_path, is_path_to,
 }
 import ./rock { Cell, Edge, max_edge, volume }
 
@@ -31,7 +31,7 @@ pub fn read_cells(file: ModelFile) -> List<Cell> {
   claim if fails fault { has_fault(file, fault) }
 
   // If any link is corrupt, wherever it is, the planner is sent to a link.
-  claim if fails fault and not node_rules.has_sound_links(file) { node_rules.is_link_fault(fault) }
+  claim if fails fault and not node_rules.has_sound_links(file) { has_link_fault(file, fault) }
 
   // In a file that's accepted, no link is out of range, shares a node or is part of a loop.
   claim if succeeds {
@@ -105,6 +105,7 @@ fn visit_nodes(file: ModelFile) -> List<Visit> {
   claim never panics
   claim terminates
   claim if fails fault { has_fault(file, fault) }
+  claim if fails fault and not node_rules.has_sound_links(file) { has_link_fault(file, fault) }
   claim if succeeds { is_partial_tree(file, result) and has_root(file, result) }
   claim if succeeds {
     every node in 0..file.parent_count { result[node] is :divided(_) }
@@ -137,8 +138,9 @@ fn visit_nodes(file: ModelFile) -> List<Visit> {
       path_is_visited(file, visits, links)
     }
 
-    fail find_shortcut(file, visits)
-      else Fault { at: file.node_offset(node), problem: :unreachable }
+    if find_shortcut(file, visits) is some(fault) { fail fault }
+    link_check.check_all(file)
+    fail Fault { at: file.node_offset(node), problem: :unreachable }
   }
 
   visits
@@ -154,7 +156,7 @@ fn divide_level(file: ModelFile, half: Edge, edit visits: List<Visit>) {
 
   claim never panics
   claim terminates
-  claim if fails fault { has_fault(file, fault) }
+  claim if fails fault { has_link_fault(file, fault) }
   claim if succeeds { is_partial_tree(file, visits) and has_root(file, visits) }
   claim if succeeds { has_divided_holders(visits) }
   claim if succeeds { whole_volume(visits) == whole_volume(old visits) }
@@ -183,7 +185,7 @@ fn divide(file: ModelFile, parent: Int, cube: Cube, edit visits: List<Visit>) {
   proved require cube.edge % 2 == 0
   claim never panics
   claim terminates
-  claim if fails fault { has_fault(file, fault) }
+  claim if fails fault { has_link_fault(file, fault) }
   claim if succeeds {
     is_partial_tree(file, visits)
       and has_divided_holders(visits)
@@ -231,7 +233,7 @@ fn follow(file: ModelFile, cube: Cube, edit visits: List<Visit>) {
   proved require linked_cube(file, visits, cube.link) is none
   claim never panics
   claim terminates
-  claim if fails fault { has_fault(file, fault) }
+  claim if fails fault { has_link_fault(file, fault) }
   claim if succeeds { is_partial_tree(file, visits) }
   claim if succeeds {
     whole_volume(visits) == whole_volume(old visits) + volume(cube.edge)
@@ -246,12 +248,7 @@ fn follow(file: ModelFile, cube: Cube, edit visits: List<Visit>) {
 
   at = file.link_offset(cube.link)
   target = file.target(cube.link)
-  node = file.node_at(target) else {
-    is_in_range = layout.header_size <= target < file.bytes.size
-    problem: Problem = if is_in_range { :inside_node(target) } else { :out_of_range(target) }
-    fail Fault { at, problem }
-  }
-
+  node = file.linked_node(cube.link)
   if visits[node].cube() is some(first) {
     if is_within(file, cube, node, visits) { fail Fault { at, problem: :loops_back(target) } }
     fail Fault { at, problem: :shared_node(target, file.link_offset(first.link)) }
@@ -269,7 +266,7 @@ fn follow(file: ModelFile, cube: Cube, edit visits: List<Visit>) {
 // that link's fault, which is more use than the position of one of those parents.
 fn find_shortcut(file: ModelFile, visits: [Visit]) -> Fault? {
   proved require is_partial_tree(file, visits)
-  claim if result is some(fault) { has_fault(file, fault) }
+  claim if result is some(fault) { has_link_fault(file, fault) }
 
   for link in 1..file.link_count() {
     if visits[(link - 1) / 8] is not :unreached { continue }
