@@ -48,6 +48,14 @@ for benches in 0,1 "$(seq -s , 0 5000)"; do
   done
 done
 
+# So does help that can't be written.
+for command in '' table sample; do
+  expect_exit 3 to_full_disk "$PROGRAM" $command --help
+  expect_text err 'the output is incomplete: "standard output": the disk is full'
+  expect_exit 3 to_closed_output "$PROGRAM" $command --help
+  expect_text err 'the output is incomplete'
+done
+
 # A sample doesn't replace a model, or write through a link.
 cp cube.qbm before.qbm
 ln -s cube.qbm link.qbm
