@@ -128,6 +128,9 @@ fn main() -> u8 {
   claim if ModelFile.new failed _ or octree.read_cells failed _ { result == 1 }
   claim if io.with_stdout failed _ or io.save_new failed _ { result == 3 }
 
+  // These can't report a failure, so output that they lost would look like a crash.
+  claim Console.print never called and Console.line never called
+
   // A second --benches would otherwise replace the first, with no warning.
   command = cli.read<Command>("quarry", reject_repeats: true) catch e { return cli.report(e) }
   run(command) catch failure {
