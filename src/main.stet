@@ -87,6 +87,10 @@ fn print_table(model: cli.File, options: TableOptions) {
 
   bands = tally(load_cells(model), plan)
   text = if options.csv { report.as_csv(bands, plan) } else { report.as_table(bands, plan) }
+  print_text(text)
+}
+
+fn print_text(text: Str) {
   io.with_stdout(print => print(text)) catch e {
     fail Failure { exit_code: exit_write_failed, message: "the output is incomplete: {e}" }
   }
@@ -100,7 +104,13 @@ fn write_sample(sample: Sample, file: cli.File) {
   }
 }
 
-fn run(command: Command) {
+fn run() {
+  // A second --benches would otherwise replace the first, with no warning.
+  command = cli.read<Command>("quarry", reject_repeats: true, prints_help: false) catch e {
+    if e.reason is :help { return print_text(e.help.map(line => "{line}\n").join("")) }
+    fail Failure { exit_code: exit_bad_input, message: "{e} (see --help)" }
+  }
+
   match command {
     :table(model, options) => print_table(model, options)
     :sample(name, file) => write_sample(name, file)
@@ -131,9 +141,7 @@ fn main() -> u8 {
   // These can't report a failure, so output that they lost would look like a crash.
   claim Console.print never called and Console.line never called
 
-  // A second --benches would otherwise replace the first, with no warning.
-  command = cli.read<Command>("quarry", reject_repeats: true) catch e { return cli.report(e) }
-  run(command) catch failure {
+  run() catch failure {
     return io.report(failure.exit_code, "quarry: {system.unquoted_line(failure.message)}")
   }
 

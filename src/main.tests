@@ -69,9 +69,21 @@ test "mistakes in the command line exit with 2" with scenarios {
   with_tool(() => {
     expect run_command("table x --benches 0,1") == refusal(2, "\"x\": no such file or folder")
     expect run_command("table beds.qbm --benches 1,1") == refusal(2, "--benches has 1 twice")
-    expect run_command("table beds.qbm").exit_code == 2
+    expect run_command("table beds.qbm") == refusal(2, "--benches is needed (see --help)")
     expect run_command("table beds.qbm --benches 0,1 --benches 2,3").exit_code == 2
     expect run_command("--help").stdout.contains("usage")
+  })
+}
+
+test "a command's help is printed a line at a time, and isn't a mistake" with scenarios {
+  expected = """
+    usage: quarry sample NAME FILE
+    make beds, hill, shared, looped or out-of-range
+      -h, --help
+
+    """
+  with_tool(() => {
+    expect run_command("sample --help") == CommandResult { stdout: expected }
   })
 }
 
