@@ -63,8 +63,11 @@ src/header_rules.stet and src/node_rules.stet restate them.
   with halves going up.
 
 **The command**
-- When `table` succeeds, it has printed the report of all the model's cells, and nothing else. When a
-  write is reported to have failed, either command exits with 3.
+- An exit code of 0 means that `table` has printed the report of all the named model's cells, with
+  the options that were read, and nothing else, or that `sample` has saved its file, or that help was
+  asked for.
+- The command only fails for arguments that are refused or a file that can't be read, with 2, for a
+  corrupt model, with 1, or for a write that's reported to have failed, with 3.
 - No file or argument can make `table` crash or a sum overflow. Checking the file, adding it up and
   laying out the report always end.
 - `table` writes no file, and `sample` only writes by a call that refuses an existing file.
@@ -72,8 +75,8 @@ src/header_rules.stet and src/node_rules.stet restate them.
 ## What's only tested
 - Which fault is named when more than one would be true, such as a loop that also shares a node, and
   the message that gives its reason and position.
-- Passing the arguments to the code that reads them, their units, splitting a list at its commas,
-  and which arguments are refused.
+- The options' names, the text of the help, the numbers' units, splitting a list at its commas, and
+  which arguments are refused.
 - The last steps from the rows to the text: the headings, the names of the benches and bands, the
   commas in tonnes, and joining the rows into a table or CSV. The one line that passes the table's
   sections on to be laid out is among these.

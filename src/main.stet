@@ -40,7 +40,7 @@ fn load_cells(model: cli.File) -> List<Cell> {
   claim if succeeds { rock.fit_in_largest_cube(result) }
 
   // Any file under 4 GiB is read, and its bytes alone decide between its cells and exit code 1.
-  claim before io.read(_, max_bytes) { max_bytes == (1 << 32) - 1 }
+  claim before io.read(path, max_bytes) { path == model.path() and max_bytes == (1 << 32) - 1 }
   claim io.read.calls.size == 1
   claim if io.read failed _ { fails Failure { exit_code: 2, .. } }
   claim every io.read(_, _) returned bytes {
@@ -66,17 +66,7 @@ fn print_table(model: cli.File, options: TableOptions) {
 
   // Nothing is printed for a model that's refused. Otherwise it's the report of all its cells.
   claim before io.with_stdout(_) { load_cells(model) returned _ }
-  claim if succeeds {
-    any load_cells(_) returned cells {
-      Plan.parse(options.benches, options.bands) returns asked
-        and io.printed()
-          == if options.csv {
-            report.as_csv(tally(cells, asked), asked)
-          } else {
-            report.as_table(tally(cells, asked), asked)
-          }
-    }
-  }
+  claim if succeeds { has_printed_report(model, options) }
 
   // A table that couldn't be written never passes for a success, or for a bad model or argument.
   claim if io.with_stdout failed _ { fails Failure { exit_code: 3, .. } }
@@ -135,6 +125,29 @@ fn main() -> u8 {
     "deep values",
   ]
 
+  // An exit code of 0 means that what the command line asks for was done.
+  claim if result == 0 {
+    (any cli.read<Command>(_, _, _, _, _) returned command { has_done(command) })
+      or any cli.read<Command>(_, _, _, _, _) failed e { e.reason is :help }
+  }
+
+  // `table` saves nothing, whether or not it succeeds.
+  claim cli.read.calls.size == 1
+  claim before io.save_new(_, _, _) {
+    any cli.read<Command>(_, _, _, _, _) returned command { command is :sample(_, _) }
+  }
+
+  claim every cli.read<Command>(_, _, _, _, _) failed e { e.reason is :help or result == 2 }
+  claim if Plan.parse failed _ or io.read failed _ { result == 2 }
+
+  // Nothing else makes it fail.
+  claim result == 0
+    or cli.read failed _
+    or Plan.parse failed _
+    or load_cells failed _
+    or io.with_stdout failed _
+    or io.save_new failed _
+
   claim if ModelFile.new failed _ or octree.read_cells failed _ { result == 1 }
   claim if io.with_stdout failed _ or io.save_new failed _ { result == 3 }
 
@@ -146,4 +159,29 @@ fn main() -> u8 {
   }
 
   0
+}
+
+// The rest is for the claims.
+
+spec fn has_done(command: Command) -> Bool {
+  match command {
+    :table(model, options) => has_printed_report(model, options)
+    :sample(name, file) => any io.save_new(path, bytes, _) returned _ {
+      path == file.path() and bytes == samples.model_bytes(name)
+    }
+  }
+}
+
+// All that has been printed is the report of this model's cells, with these options.
+spec fn has_printed_report(model: cli.File, options: TableOptions) -> Bool {
+  any load_cells(loaded) returned cells {
+    loaded == model
+      and Plan.parse(options.benches, options.bands) returns asked
+      and io.printed()
+        == if options.csv {
+          report.as_csv(tally(cells, asked), asked)
+        } else {
+          report.as_table(tally(cells, asked), asked)
+        }
+  }
 }
