@@ -52,7 +52,8 @@ src/header_rules.stet and src/node_rules.stet restate them.
 
 **Adding up**
 - A list of elevations or cut-offs that's accepted gives just the numbers in it, in order, leaving
-  out cut-offs of 0 and 100.
+  out cut-offs of 0 and 100. A list is only refused for a word that isn't an elevation or a
+  percentage, for a number that's given twice, or for having fewer than two elevations.
 - For each band, the tally of a bench, or of the rock above or below them, is exactly the mass and
   mineral of that band's cells between its elevations. The tally's masses add up to the cells' mass.
 - Each of the table's sections and totals is the exact sum of its part of the tally. Before rounding,
@@ -76,7 +77,7 @@ src/header_rules.stet and src/node_rules.stet restate them.
 - Which fault is named when more than one would be true, such as a loop that also shares a node, and
   the message that gives its reason and position.
 - The options' names, the text of the help, the numbers' units, splitting a list at its commas, and
-  which arguments are refused.
+  which command lines are refused before their lists are read.
 - The last steps from the rows to the text: the headings, the names of the benches and bands, the
   commas in tonnes, and joining the rows into a table or CSV. The one line that passes the table's
   sections on to be laid out is among these.

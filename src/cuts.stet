@@ -12,6 +12,7 @@ pub data Repeated { point: Int }
 // The points may be in any order.
 pub fn Cuts.new(points: [Int]) -> Cuts {
   claim if succeeds { is_permutation(result.points, points) }
+  claim if fails repeated { points.count(point => point == repeated.point) >= 2 }
 
   sorted = points.sorted()
   for i in 1..sorted.size {

@@ -142,7 +142,7 @@ fn main() -> u8 {
 
   // Nothing else makes it fail.
   claim result == 0
-    or cli.read failed _
+    or (any cli.read<Command>(_, _, _, _, _) failed e { e.reason is not :help })
     or Plan.parse failed _
     or load_cells failed _
     or io.with_stdout failed _

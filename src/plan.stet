@@ -17,6 +17,7 @@ pub fn Plan.parse(benches: Str, bands: Str) -> Plan {
   claim never panics
   claim terminates
   claim if succeeds { result.has_bench() }
+  claim succeeds or parse_elevations failed _ or parse_cutoffs failed _
 
   Plan {
     elevations: parse_elevations(benches.split(',').list()),
@@ -31,8 +32,20 @@ fn parse_elevations(words: [Str]) -> Cuts {
     }
   }
 
+  // A list is only refused for being too short, or for a word that's no elevation or repeats one.
+  claim if fails {
+    words.size < 2
+      or (any word in words { Metres.read(word.trim()) is none })
+      or any z: Int { words.count(word => is_elevation(word, z)) >= 2 }
+  }
+
   var points = List<Int>()
   for at, word in words {
+    invariant points.size == at
+    invariant every z: Int {
+      points.count(point => point == z) == words[..at].count(done => is_elevation(done, z))
+    }
+
     invariant every z: Int {
       points.has(z) == any done in words[..at] { is_elevation(done, z) }
     }
@@ -60,8 +73,18 @@ fn parse_cutoffs(words: [Str]) -> Cuts {
     }
   }
 
+  // A list is only refused for a word that's no percentage, or repeats a cut-off.
+  claim if fails {
+    (any word in words { not is_percentage(word) })
+      or any grade: Int { words.count(word => is_cutoff(word, grade)) >= 2 }
+  }
+
   var points = List<Int>()
   for at, word in words {
+    invariant every grade: Int {
+      points.count(point => point == grade) == words[..at].count(done => is_cutoff(done, grade))
+    }
+
     invariant every grade: Int {
       points.has(grade) == any done in words[..at] { is_cutoff(done, grade) }
     }
@@ -115,6 +138,10 @@ pub fn percent_text(parts_per_million: Int) -> Text {
 
 spec fn is_elevation(word: Str, millimetres: Int) -> Bool {
   Metres.read(word.trim()) is some(metres) and metres.units == millimetres
+}
+
+spec fn is_percentage(word: Str) -> Bool {
+  Percent.read(word.trim()) is some(percent) and 0 <= percent.units <= 1_000_000
 }
 
 spec fn is_cutoff(word: Str, grade: Int) -> Bool {
