@@ -63,13 +63,11 @@ fn check_for_loops(file: ModelFile, incoming: [u32?]) {
   }
 
   prove every links: [Int] { not is_loop(file, links) } by {
-    if is_loop(file, links) {
-      prove is_on_loop(file, holder(links[0]))
-      prove climbed_from[holder(links[0])] is not none
-    }
+    if is_loop(file, links) { prove is_on_loop(file, holder(links[0])) }
   }
 }
 
+// Marks each parent that the climb passes with `start`, and fails if it comes back to one of them.
 fn climb(file: ModelFile, incoming: [u32?], start: u32, edit climbed_from: List<u32?>) {
   proved require lists_links(file, incoming, file.link_count())
   proved require start < climbed_from.size == file.parent_count
@@ -95,7 +93,6 @@ fn climb(file: ModelFile, incoming: [u32?], start: u32, edit climbed_from: List<
   spec var trail: [Int] = []  // The chain of links from `parent` down to `start`.
   while climbed_from[parent] is none {
     decreases climbed_from.count(from => from is none)
-    invariant 0 <= parent < climbed_from.size == file.parent_count
     invariant parent == start or climbed_from[start] is not none
     invariant is_chain(file, trail)
     invariant trail.size + climbed_from.count(from => from is none) <= file.parent_count

@@ -41,13 +41,8 @@ fn parse_elevations(words: [Str]) -> Cuts {
 
   var points = List<Int>()
   for at, word in words {
-    invariant points.size == at
     invariant every z: Int {
       points.count(point => point == z) == words[..at].count(done => is_elevation(done, z))
-    }
-
-    invariant every z: Int {
-      points.has(z) == any done in words[..at] { is_elevation(done, z) }
     }
 
     metres = Metres.read(word.trim()) else fail BadPlan {
@@ -83,10 +78,6 @@ fn parse_cutoffs(words: [Str]) -> Cuts {
   for at, word in words {
     invariant every grade: Int {
       points.count(point => point == grade) == words[..at].count(done => is_cutoff(done, grade))
-    }
-
-    invariant every grade: Int {
-      points.has(grade) == any done in words[..at] { is_cutoff(done, grade) }
     }
 
     if Percent.read(word.trim()) is some(percent) and 0 <= percent <= 100 {
