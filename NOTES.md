@@ -1,22 +1,11 @@
 # Notes
 
 ## Open questions
-- SPEC.md doesn't say what happens to rock whose grade is in no band. Here the bands are given as
-  cut-offs, so they cover 0 to 100% with no gap or overlap, and there is no such rock.
-- SPEC.md doesn't say how air is stored. Here it's a leaf of density 0, and never a missing child,
-  so a link that was wiped to zero can't pass for air.
-- Should the file have a checksum? It has none, so damage that leaves a sound tree gives a wrong
-  table with no warning: a changed density or cell size, or two links that have swapped places. A
-  checksum would catch that, but every program that writes models would have to add it.
-- Should a number with a thousands separator be refused? Commas separate the numbers, so
-  `--benches 990,1,000` is read as 990, 1 and 0, and only the rows' names show it. Refusing a
-  leading zero would catch that one, but not `1,250`. Another separator would catch both.
-- Should the printed rows add up exactly? Each is rounded by itself, so their sum can be out by
-  half a kilogram a row. The alternative is to adjust some rows away from their nearest kilogram.
-- Is a quiet exit with 141 right when a pipe's reader goes away? It's what most commands do. The
-  alternative is a message and exit code 3, which would also appear after `| head`.
-- How large will models be? The whole file is held in memory, and the largest needs about 18 GB.
-  Nothing checks first that the machine has that much.
+- Does `import` judge a density or a grade before or after rounding it? Here it's after, so that an
+  export's stray last digits don't matter. A grade of 100.00004 is 100, one of -0.00005 is 0 and not
+  missing, and a density of -0.0005 is air.
+- Should `import` remove MODEL if it can't print the summary? Here the model is complete, so it
+  stays, and the exit code is 3.
 
 ## Rules that must always hold
 1. All the rock is counted exactly once: the table's parts, with the rock above and below the
@@ -26,11 +15,15 @@
 4. A file whose links share a node, loop back or point out of range never gives a table. It's
    refused with the fault's position.
 5. A sound file is never refused, and no file crashes or hangs the command.
-6. My model files are never changed or overwritten.
+6. My model files are never changed or overwritten, and `import` never changes any existing file.
+7. For any benches and bands, an imported model's table is exactly what its blocks give, once their
+   faces, densities and grades are rounded. No rock is lost, counted twice or moved.
+8. `table` accepts every model that `import` saves.
 
 ## Other rules
-- Figures are rounded only when they're printed, with halves going up: tonnes to the kilogram, and
-  grades to four places. So a total can differ in its last digits from the sum of its printed rows.
+- A table's figures are rounded only when they're printed, with halves going up: tonnes to the
+  kilogram, and grades to four places. So a total can differ in its last digits from the sum of its
+  printed rows.
 - Every bench and band has a row, even with no rock. Its grade is then `-`, or empty in CSV.
 - An elevation or cut-off that's given twice is refused, and so is a second `--benches` or
   `--bands`. A cut-off of 0 or 100 is ignored, even twice, so the top band always includes 100%.
@@ -39,3 +32,13 @@
 - The file can't always show which link was damaged. For a shared node both links are named, and for
   a loop that the root doesn't lead to, one of the loop's links.
 - A file of 4 GiB or more counts as one that can't be read.
+- A model is held in memory whole, and nothing checks first that the machine has enough.
+- A number in BLOCKS may have a sign, and may start or end with its point, but has no exponent. A
+  centre or a size of 10^15 m or more is out of range.
+- A row with a line break inside quotes is named by the line that it starts on. A line of spaces
+  counts as empty.
+- In BLOCKS, spaces around a quoted value are dropped too, inside or outside the quotes. An ignored
+  column may be repeated, and may hold text that isn't UTF-8, or a quote, as in `6" core`. A quoted
+  field that isn't closed or has text after it, and a CR with no LF, are refused with 1.
+- Both sides of `=` in `--columns` may be in any letter case. One column may serve several names, as
+  in `dx=size,dy=size`.
