@@ -1,0 +1,43 @@
+// The columns that a CSV of blocks needs, and the headings that they go by.
+import unicode
+
+pub type Column = x | y | z | dx | dy | dz | density | grade
+
+// A column that isn't listed goes by its own name.
+pub type Headings { renamed: List<(Column, Text)> }
+
+pub data BadOption { message: Text }
+
+// `option` is the value of --columns, such as x=XC,grade=CaCO3.
+pub fn Headings.parse(option: Str?) -> Headings {
+  var renamed = List<(Column, Text)>()
+  pairs = option else return Headings { renamed }
+  for pair in pairs.split(',') {
+    (name, after_name) = pair.cut('=')
+    heading = (after_name else "").trim()
+    if heading.is_empty() {
+      fail BadOption { message: "--columns: \"{pair}\" isn't a name and a heading, as in x=XC" }
+    }
+
+    column = Column.from_name(name.trim().lower_ascii()) else fail BadOption {
+      message: "--columns: \"{name}\" isn't x, y, z, dx, dy, dz, density or grade",
+    }
+
+    if renamed.any(earlier => earlier.0 == column) {
+      fail BadOption { message: "--columns has {column.name} twice" }
+    }
+
+    renamed.push((column, heading))
+  }
+
+  Headings { renamed }
+}
+
+pub fn Headings.heading(self, column: Column) -> Str {
+  if @renamed.first_where(pair => pair.0 == column) is some(pair) { pair.1 } else { column.name }
+}
+
+// Whether a field of the CSV's first row names this column.
+pub fn Headings.is_heading(self, column: Column, field: Str) -> Bool {
+  unicode.equals_no_case(field.trim(), @heading(column))
+}
