@@ -33,11 +33,17 @@ pub fn Headings.parse(option: Str?) -> Headings {
   Headings { renamed }
 }
 
-pub fn Headings.heading(self, column: Column) -> Str {
+fn Headings.heading(self, column: Column) -> Str {
   if @renamed.first_where(pair => pair.0 == column) is some(pair) { pair.1 } else { column.name }
 }
 
 // Whether a field of the CSV's first row names this column.
 pub fn Headings.is_heading(self, column: Column, field: Str) -> Bool {
   unicode.equals_no_case(field.trim(), @heading(column))
+}
+
+// Names a column in a message, as in `x` or `XC (x)`.
+pub fn Headings.label(self, column: Column) -> Text {
+  heading = @heading(column)
+  if heading == column.name { heading } else { "{heading} ({column.name})" }
 }

@@ -17,6 +17,8 @@ pub type Grade = u32 where it <= pure_grade    // parts per million, by mass
 // Density is in kilograms per cubic metre. Air has a density of 0.
 pub data Rock { density: u16, grade: Grade }
 
+pub const air = Rock { density: 0, grade: 0 }
+
 // A cube of one kind of rock. `bottom` is an elevation in millimetres. Benches are horizontal, so
 // where the cube is on the map doesn't matter.
 pub data Cell { bottom: i32, edge: Edge, rock: Rock }

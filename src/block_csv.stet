@@ -1,0 +1,136 @@
+// Reads a CSV of blocks, and rounds each one to the model's units.
+import csv
+import ./block { Block, Coordinate, Region, Span }
+import ./columns { BadOption, Column, Headings }
+import ./numeral { Numeral }
+import ./plan { Percent }
+import ./rock { Grade, Rock, air }
+
+// This keeps a face in millimetres, and the distance between two, inside an Int.
+const metres_limit = 1_000_000_000_000_000
+
+const leniency = csv.Leniency { quotes: :allow_bare, trim_around_quotes: true }
+
+pub data ReadOptions { headings: Headings, missing_grade: Grade? }
+pub data BlockList { blocks: List<Block> = [], filled_grade_count: Size = 0 }
+pub data BadLine { line: Size, message: Text }
+
+// Where each column is among a row's fields, in the order of `Column.all`.
+data Header { field_count: Size, positions: [Size; 8] } where positions.all(at => at < field_count)
+
+type Row { line: Size, fields: [Text], header: Header, headings: read Headings }
+  where fields.size == header.field_count
+
+// The arguments are the values of --columns and --missing-grade.
+pub fn ReadOptions.parse(renamed: Str?, missing_grade: Str?) -> ReadOptions {
+  headings = Headings.parse(renamed)
+  word = missing_grade else return ReadOptions { headings, missing_grade: none }
+  if Percent.read(word.trim()) is some(percent) and Grade.of(percent.units) is some(grade) {
+    return ReadOptions { headings, missing_grade: grade }
+  }
+
+  fail BadOption {
+    message: "--missing-grade: \"{word}\" isn't a percentage from 0 to 100, with up to 4 decimal places",
+  }
+}
+
+pub fn read_blocks(bytes: [u8], options: ReadOptions) -> BlockList {
+  // Columns that are ignored may be in any encoding. In a number, such a byte is refused anyway.
+  text = csv.repair(bytes.utf8_lossy(), ',', leniency)
+  var reader = csv.reader(text, ','), list = BlockList {}
+  if not next_row(edit reader) { return list }
+
+  header = read_header(reader.row, reader.line, options.headings)
+  while next_row(edit reader) {
+    line = reader.line
+    if reader.row.size != header.field_count {
+      message = "expected {header.field_count} fields, but found {reader.row.size}"
+      fail BadLine { line, message }
+    }
+
+    row = Row { line, fields: reader.row, header, headings: options.headings }
+    region = Region { x: row.span(:x, :dx), y: row.span(:y, :dy), z: row.span(:z, :dz) }
+    (found, is_filled_in) = row.rock(options.missing_grade)
+    list.blocks.push(Block { region, rock: found, line })
+    if is_filled_in { list.filled_grade_count += 1 }
+  }
+
+  list
+}
+
+// The reader skips empty lines, and this skips lines of spaces too.
+fn next_row(edit reader: csv.Reader) -> Bool {
+  loop {
+    has_row = reader.next() catch e { fail BadLine { line: e.line, message: "{e.kind.message()}" } }
+    if not has_row { return false }
+    is_spaces = reader.row is [field] and not field.is_empty() and field.is_blank()
+    if not is_spaces { return true }
+  }
+}
+
+fn read_header(fields: [Text], line: Size, headings: Headings) -> Header {
+  var positions: [Size; 8] = [0; 8]
+  for column in Column.all {
+    first = fields.find_where(field => headings.is_heading(column, field))
+      else fail BadLine { line, message: "column {headings.label(column)} is absent" }
+    if fields[first + 1..].any(field => headings.is_heading(column, field)) {
+      fail BadLine { line, message: "column {headings.label(column)} is there twice" }
+    }
+
+    positions[Int(column)] = first
+  }
+
+  Header { field_count: fields.size, positions }
+}
+
+fn Row.span(self, centre_column: Column, size_column: Column) -> Span {
+  centre = @metres(centre_column)
+  size = @metres(size_column)
+  low = Coordinate(centre.rounded_with(-1, size, 3))
+  high = Coordinate(centre.rounded_with(1, size, 3))
+  if low >= high {
+    fail @refusal(size_column, "leaves the block with no volume")
+  }
+
+  Span { low, high }
+}
+
+// Also returns whether the grade was filled in.
+fn Row.rock(self, missing_grade: Grade?) -> (Rock, Bool) {
+  density =
+    u16.of(@number(:density).rounded(3)) else fail @refusal(:density, "isn't from 0 to 65.535")
+  if density == 0 { return (air, false) }
+  if @grade() is some(grade) { return (Rock { density, grade }, false) }
+
+  grade = missing_grade
+    else fail @refusal(:grade, "is a missing grade, which --missing-grade can fill in")
+  (Rock { density, grade }, true)
+}
+
+// Returns none if the grade is missing.
+fn Row.grade(self) -> Grade? {
+  if @field(:grade).is_empty() { return none }
+  units = @number(:grade).rounded(4)
+  if units < 0 { return none }
+
+  Grade.of(units) else fail @refusal(:grade, "is more than 100")
+}
+
+fn Row.metres(self, column: Column) -> Numeral {
+  number = @number(column)
+  if number.whole >= metres_limit { fail @refusal(column, "is out of range") }
+  number
+}
+
+fn Row.number(self, column: Column) -> Numeral {
+  Numeral.read(@field(column)) else fail @refusal(column, "isn't a plain decimal number")
+}
+
+fn Row.field(self, column: Column) -> Str { @fields[@header.positions[Int(column)]].trim() }
+
+fn Row.refusal(self, column: Column, reason: Str) -> BadLine {
+  BadLine {
+    line: @line,
+    message: "column {@headings.label(column)}: \"{@field(column)}\" {reason}",
+  }
+}
