@@ -31,3 +31,7 @@ pub fn Region.along(self, axis: Axis) -> Span {
 pub fn Region.meets(self, other: Region) -> Bool {
   @x.meets(other.x) and @y.meets(other.y) and @z.meets(other.z)
 }
+
+pub fn Region.covers(self, other: Region) -> Bool {
+  @x.covers(other.x) and @y.covers(other.y) and @z.covers(other.z)
+}
