@@ -1,7 +1,8 @@
 // The geologist's blocks, and the boxes of space that they fill.
 import ./rock { Rock }
 
-// In millimetres. The range has room for any face that can be read, and for a cube that starts there.
+// In millimetres. The range has room for any face that can be read, and for a cube that starts
+// there.
 pub const max_coordinate = 2_000_000_000_000_000_000
 pub type Coordinate = Int where -max_coordinate <= it <= max_coordinate
 

@@ -25,8 +25,9 @@ fn random_faces(edit rng: random.Rng) -> (Int, Int) {
 }
 
 pub fn shares_space(a: Block, b: Block) -> Bool {
-  [(a.region.x, b.region.x), (a.region.y, b.region.y), (a.region.z, b.region.z)]
-    .all(((p, q)) => max(p.low, q.low) < min(p.high, q.high))
+  [(a.region.x, b.region.x), (a.region.y, b.region.y), (a.region.z, b.region.z)].all(
+    ((p, q)) => max(p.low, q.low) < min(p.high, q.high)
+  )
 }
 
 // Returns at least one block, and none that overlap. Each one's line is its position.

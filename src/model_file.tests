@@ -5,7 +5,7 @@ const stone = Rock { density: 2500, grade: 900_000 }
 
 // One parent at byte 28, and eight leaves from byte 60 to the end at 108.
 fn sound_file() -> List<u8> {
-  writer.encode(frame, :parent(List.filled(8, Node.leaf(stone))))
+  writer.encode(frame, Node.of(List.filled(8, Node.leaf(stone))))
 }
 
 fn with_number(at: Int, number: Int) -> List<u8> {

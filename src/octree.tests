@@ -9,9 +9,9 @@ fn stone(density: u16) -> Node { :leaf(Rock { density, grade: 0 }) }
 // from 124 to the end, at 256.
 fn sound_file() -> List<u8> {
   var children = List.filled(8, stone(1))
-  children[0] = :parent(List.filled(8, stone(2)))
-  children[7] = :parent(List.filled(8, stone(3)))
-  writer.encode(Frame { base: -10, smallest_edge: 5, levels: 2 }, :parent(children))
+  children[0] = Node.of(List.filled(8, stone(2)))
+  children[7] = Node.of(List.filled(8, stone(3)))
+  writer.encode(Frame { base: -10, smallest_edge: 5, levels: 2 }, Node.of(children))
 }
 
 fn fault_in(bytes: [u8]) -> Fault? {
@@ -134,7 +134,7 @@ test "the nodes may be in any order" {
 
 test "the deepest tree, at the highest base, is read" {
   var root = stone(1)
-  for _ in 0..29 { root = :parent(List.filled(7, stone(1)) + [root]) }
+  for _ in 0..29 { root = Node.of(List.filled(7, stone(1)) + [root]) }
   bytes = writer.encode(Frame { base: 1_000_000_000, smallest_edge: 1, levels: 29 }, root)
   expect read_cells(ModelFile(bytes)).last()?.top() == 1_000_000_000 + (1 << 29)
 }

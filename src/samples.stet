@@ -19,7 +19,7 @@ pub fn model_bytes(sample: Sample) -> List<u8> {
 fn beds() -> List<u8> {
   lower = List.filled(4, Node.leaf(Rock { density: 2500, grade: 900_000 }))
   upper = List.filled(4, Node.leaf(Rock { density: 2000, grade: 450_000 }))
-  writer.encode(Frame { base: 0, smallest_edge: 10_000, levels: 1 }, :parent(lower + upper))
+  writer.encode(Frame { base: 0, smallest_edge: 10_000, levels: 1 }, Node.of(lower + upper))
 }
 
 fn beds_with_last_link(target: u32) -> List<u8> {
@@ -44,7 +44,7 @@ fn hill_node(x: Int, y: Int, z: Int, edge: Int) -> Node {
   })
 
   is_uniform = children[0] is :leaf(_) and children.all(child => child == children[0])
-  if is_uniform { children[0] } else { :parent(children) }
+  if is_uniform { children[0] } else { Node.of(children) }
 }
 
 // A round hill under 5 m of soil. A bed of limestone dips to the east through it, with marl above

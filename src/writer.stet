@@ -2,9 +2,12 @@
 import ./layout { Frame }
 import ./rock { Rock }
 
-// A parent's children are in the file's order, with the lower four first.
-pub type Node = leaf(Rock) | parent(Children)
+// A parent's children are in the file's order, with the lower four first. Equal subtrees may share
+// their memory, and each is still written out in full.
+pub type Node = leaf(Rock) | parent(Frozen<Children>)
 pub type Children = List<Node> where it.size == 8
+
+pub fn Node.of(take children: Children) -> Node { :parent(Frozen.of(children)) }
 
 // The two sections that follow the header. `leaves_at` is where the leaves will start in the file.
 type Sections { leaves_at: Int, parents: List<u8> = [], leaves: List<u8> = [] }

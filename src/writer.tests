@@ -3,7 +3,7 @@ import codec
 test "the example in FORMAT.md" {
   stone = Node.leaf(Rock { density: 2500, grade: 900_000 })
   air = Node.leaf(Rock { density: 0, grade: 0 })
-  root = Node.parent([stone, stone, stone, stone, air, air, air, air])
+  root = Node.of([stone, stone, stone, stone, air, air, air, air])
   expect codec.hex(encode(Frame { base: -1000, smallest_edge: 1000, levels: 1 }, root))
     == "51424d31"
       + "18fcffff"
