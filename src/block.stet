@@ -12,6 +12,7 @@ pub data Span { low: Coordinate, high: Coordinate } where low < high
 // x runs east, y north and z up.
 pub data Region { x: Span, y: Span, z: Span }
 pub type Axis = Int where 0 <= it <= 2
+pub type Octant = Int where 0 <= it <= 7
 
 // `line` is where the block's row starts in its file.
 pub data Block { region: Region, rock: Rock, line: Size }
@@ -24,6 +25,16 @@ pub fn Span.meets(self, other: Span) -> Bool { @low < other.high and other.low <
 
 pub fn Span.covers(self, other: Span) -> Bool { @low <= other.low and other.high <= @high }
 
+pub fn Span.half(self, is_upper: Bool) -> Span {
+  require @high - @low >= 2
+
+  if is_upper { Span { low: @middle(), high: @high } } else { Span { low: @low, high: @middle() } }
+}
+
+pub fn Span.shared_length(self, other: Span) -> Int {
+  max(min(@high, other.high) - max(@low, other.low), 0)
+}
+
 // The axes are numbered from x to z.
 pub fn Region.along(self, axis: Axis) -> Span {
   if axis == 0 { @x } else if axis == 1 { @y } else { @z }
@@ -35,4 +46,14 @@ pub fn Region.meets(self, other: Region) -> Bool {
 
 pub fn Region.covers(self, other: Region) -> Bool {
   @x.covers(other.x) and @y.covers(other.y) and @z.covers(other.z)
+}
+
+// The octants are in the model file's order.
+pub fn Region.octant(self, octant: Octant) -> Region {
+  Region { x: @x.half(octant % 2 == 1), y: @y.half(octant % 4 >= 2), z: @z.half(octant >= 4) }
+}
+
+// In cubic millimetres.
+pub fn Region.shared_volume(self, other: Region) -> i128 {
+  i128(@x.shared_length(other.x)) * @y.shared_length(other.y) * @z.shared_length(other.z)
 }
