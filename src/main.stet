@@ -2,6 +2,8 @@
 import cli
 import io
 import system
+import ./block_csv { ReadOptions }
+import ./block_import
 import ./fault { Fault }
 import ./layout
 import ./model_file { ModelFile }
@@ -17,11 +19,17 @@ import ./tally { tally }
 type Command =
   | table(model: cli.File, TableOptions)  // print tonnes and average grade by bench and grade band
   | sample(name: Sample, file: cli.File)  // make beds, hill, shared, looped or out-of-range
+  | import(blocks: cli.File, model: cli.File, ImportOptions)  // make a model from a CSV of blocks
 
 data TableOptions {
   benches: Text,          // the elevations between benches, in metres, as in 100,110,120
   bands: Text = "0,100",  // the cut-off grades between bands, in percent, as in 50,85
   csv: Bool,              // print CSV, with no totals
+}
+
+data ImportOptions {
+  columns: Text?,        // other headings for the columns, as in x=XC,grade=CaCO3
+  missing_grade: Text?,  // the grade for rock whose grade is blank or negative
 }
 
 Command is cli.Cli
@@ -30,7 +38,12 @@ TableOptions is cli.Cli {
   benches as "--benches ELEVATIONS", bands as "--bands CUTOFFS"
 }
 
+ImportOptions is cli.Cli {
+  columns as "--columns NAMES", missing_grade as "--missing-grade PERCENT"
+}
+
 const exit_corrupt_model = 1
+const exit_bad_blocks = 1
 const exit_bad_input = 2
 const exit_write_failed = 3
 
@@ -94,6 +107,26 @@ fn write_sample(sample: Sample, file: cli.File) {
   }
 }
 
+fn import_blocks(blocks: cli.File, model: cli.File, options: ImportOptions) {
+  read_options = ReadOptions.parse(options.columns, options.missing_grade) catch e {
+    fail Failure { exit_code: exit_bad_input, message: e.message }
+  }
+
+  bytes = io.read(blocks.path()) catch e {
+    fail Failure { exit_code: exit_bad_input, message: "{e}" }
+  }
+
+  imported = block_import.convert(bytes, read_options) catch e {
+    fail Failure { exit_code: exit_bad_blocks, message: "{blocks.text()}: {e.message}" }
+  }
+
+  io.save_new(model.path(), imported.model) catch e {
+    fail Failure { exit_code: exit_write_failed, message: "{e}" }
+  }
+
+  print_text(imported.summary)
+}
+
 fn run() {
   // A second --benches would otherwise replace the first, with no warning.
   command = cli.read<Command>("quarry", reject_repeats: true, prints_help: false) catch e {
@@ -104,6 +137,7 @@ fn run() {
   match command {
     :table(model, options) => print_table(model, options)
     :sample(name, file) => write_sample(name, file)
+    :import(blocks, model, options) => import_blocks(blocks, model, options)
   }
 }
 
@@ -169,6 +203,7 @@ spec fn has_done(command: Command) -> Bool {
     :sample(name, file) => any io.save_new(path, bytes, _) returned _ {
       path == file.path() and bytes == samples.model_bytes(name)
     }
+    :import(blocks, model, options) => import_blocks(blocks, model, options) returned _
   }
 }
 

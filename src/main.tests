@@ -114,3 +114,160 @@ test "a sample that can't be saved exits with 3, and leaves no file" with scenar
 test "of two samples saved to one name at once, just one is written" with scenarios {
   with_tool(() => scenarios.check_concurrent("sample beds new.qbm", "sample looped new.qbm"))
 }
+
+const first_row = "x,y,z,dx,dy,dz,density,grade\n"
+
+// Runs a test's commands on a machine that has these rows in blocks.csv.
+fn with_blocks(rows: Str, scene: fn()) {
+  scenarios.run(main, autostart: false, () => {
+    write_file("blocks.csv", "{first_row}{rows}")
+    scene()
+  })
+}
+
+fn summary(figures: [Str; 7]) -> CommandResult {
+  names = [
+    "Blocks", "Grades filled in", "Elevations (m)", "Grid (m)", "Cells", "Tonnes", "Grade (%)",
+  ]
+  CommandResult { stdout: List.filled_by(7, i => "{names[i]}: {figures[i]}\n").join("") }
+}
+
+test "blocks are imported once, and their table is theirs" with scenarios {
+  rows = """
+    500005,6200005,102.5,10,10,5,2.6,90
+    500015,6200005,102.5,10,10,5,2.4,60
+    500005,6200005,107.5,10,10,5,2.2,80
+    500012.5,6200002.5,107.5,5,5,5,2.2,20
+
+    """
+  expected = """
+    zone,floor_m,top_m,band_from_pct,band_to_pct,tonnes,grade_pct
+    above,107.5,,0,80,137.500,20.0000
+    above,107.5,,80,100,550.000,80.0000
+    bench,101,107.5,0,80,1097.500,54.9886
+    bench,101,107.5,80,100,1590.000,86.5409
+    below,,101,0,80,240.000,60.0000
+    below,,101,80,100,260.000,90.0000
+
+    """
+  with_blocks(rows, () => {
+    expect run_command("import blocks.csv pit.qbm")
+      == summary(["4", "0", "100 to 110", "5", "22", "3,875.000", "72.9032"])
+    expect run_command("table pit.qbm --benches 101,107.5 --bands 80 --csv")
+      == CommandResult { stdout: expected }
+    expect run_command("import blocks.csv pit.qbm") == refusal(3, "\"pit.qbm\": it already exists")
+  })
+}
+
+test "an export with other headings and missing grades is imported" with scenarios {
+  lines = [
+    "\u{feff}Rock,CaCO3,Grade,ZC,YC,XC,dX,dY,dZ,Density",
+    `"marl, grey",54.23815,n/a,-1.99999999,1,1,2,2,4,2.3455`,
+    "",
+    "shale,-99,n/a,-3,1,3,2,2,2, 2.5 ",
+    `"soil ""A""",,n/a,-1,1,3,2,2,2,"1.8"`,
+    "air,-99,n/a,1,1,1,2,2,2,0",
+    "",
+  ]
+  options = "--columns x=XC,y=yc,z=ZC,grade=CaCO3 --missing-grade 10"
+  with_tool(() => {
+    write_file("export.csv", lines.join("\r\n"))
+    expect run_command("import export.csv pit.qbm {options}")
+      == summary(["4", "2", "-4 to 2", "2", "15", "71.936", "33.0834"])
+  })
+}
+
+test "blocks of one rock share a cell, and so do air blocks and empty space" with scenarios {
+  rows = """
+    7.5,2.5,2.5,5,5,5,2.5,88
+    7.5,2.5,7.5,5,5,5,2.5,88
+    7.5,7.5,2.5,5,5,5,2.5,88.0
+    7.5,7.5,7.5,5,5,5,2.5,88.0
+    2.5,2.5,2.5,5,5,5,2.5,88
+    2.5,2.5,7.5,5,5,5,2.5,88
+    2.5,7.5,2.5,5,5,5,2.5,88.0
+    2.5,7.5,7.5,5,5,5,2.5,88.0
+    12.5,2.5,2.5,5,5,5,0,40
+
+    """
+  with_blocks(rows, () => {
+    expect run_command("import blocks.csv pit.qbm")
+      == summary(["9", "0", "0 to 10", "5", "8", "2,500.000", "88.0000"])
+  })
+}
+
+test "a model of air has no grade" with scenarios {
+  with_blocks("0,0,0,1,1,0.5,0,", () => {
+    expect run_command("import blocks.csv pit.qbm")
+      == summary(["1", "0", "-0.25 to 0.25", "0.5", "1", "0.000", "-"])
+  })
+}
+
+test "bad blocks exit with 1, and leave no model" with scenarios {
+  (rows, message) = each(
+    (
+      "5,5,5,10,10,10,2.5,90\n\n15,5,5,10,10,10,2.5,-99\n",
+      `line 4: column grade: "-99" is a missing grade, which --missing-grade can fill in`,
+    ),
+    (
+      "5,5,5,10,10,10,2.5,90\n15,5,5,10,10,10,2.5,80\n7.5,7.5,12,5,5,5,2.5,70\n",
+      "the blocks on line 2 and line 4 overlap",
+    ),
+    ("\n", "there are no blocks"),
+    (
+      "5,5,5,10,10,10,2.5,90\n15.001,5,5,10,10,10,2.5,90\n",
+      "on a grid of 0.001 m, the model would have more than 50 million cells",
+    ),
+    (
+      "500005,6200005,5,10,10,10,2.5,90\n5,5,5,10,10,10,0,\n",
+      "on a grid of 10 m, the model would have an edge of more than 1,000 km",
+    ),
+    (
+      "5,5,6200005,10,10,10,2.5,90\n",
+      "on a grid of 10 m, the model would have its base more than 1,000 km from elevation 0",
+    ),
+  )
+  with_blocks(rows, () => {
+    expect run_command("import blocks.csv pit.qbm") == refusal(1, "blocks.csv: {message}")
+    expect run_command("table pit.qbm --benches 0,10")
+      == refusal(2, "\"pit.qbm\": no such file or folder")
+  })
+}
+
+test "mistakes in an import's command line exit with 2, and leave no model" with scenarios {
+  arguments = each(
+    "absent.csv pit.qbm",
+    "blocks.csv",
+    "blocks.csv pit.qbm --columns east=x",
+    "blocks.csv pit.qbm --columns x=x,x=x",
+    "blocks.csv pit.qbm --columns x=x --columns y=y",
+    "blocks.csv pit.qbm --missing-grade 101",
+    "blocks.csv pit.qbm --missing-grade 1 --missing-grade 1",
+  )
+  with_blocks("0,0,0,1,1,1,2,50", () => {
+    outcome = run_command("import {arguments}")
+    expect outcome.exit_code == 2 and outcome.stdout == ""
+    expect read_file("pit.qbm") is none
+  })
+}
+
+test "an import never replaces a file, not even its own blocks" with scenarios {
+  with_blocks("0,0,0,1,1,1,2,50", () => {
+    expect run_command("import blocks.csv blocks.csv")
+      == refusal(3, "\"blocks.csv\": it already exists")
+    expect read_file("blocks.csv") == "{first_row}0,0,0,1,1,1,2,50"
+  })
+}
+
+test "an import that can't be saved exits with 3, and leaves no file" with scenarios {
+  with_blocks("0,0,0,1,1,1,2,50", () => {
+    scenarios.set_disk_fault(:full)
+    expect run_command("import blocks.csv pit.qbm") == refusal(3, "\"pit.qbm\": the disk is full")
+    expect read_file("pit.qbm") is none
+  })
+}
+
+test "of two imports to one name at once, just one is written" with scenarios {
+  command = "import blocks.csv pit.qbm --missing-grade"
+  with_blocks("0,0,0,1,1,1,2,", () => scenarios.check_concurrent("{command} 1", "{command} 2"))
+}

@@ -224,7 +224,7 @@ fn band_name(plan: Plan, band: Size) -> Text {
 }
 
 // This is to the nearest kilogram. The largest model has too many of those for a Decimal.
-fn tonnes_text(amount: Amount) -> Text {
+pub fn tonnes_text(amount: Amount) -> Text {
   proved require amount.is_up_to(max_mass)
   claim never panics
   claim result == rounded_tonnes(amount.mass)
@@ -233,7 +233,7 @@ fn tonnes_text(amount: Amount) -> Text {
   "{kilograms / 1000}.{Int(kilograms % 1000).zero_pad(3)}"
 }
 
-fn grade_text(amount: Amount) -> Text? {
+pub fn grade_text(amount: Amount) -> Text? {
   proved require amount.is_up_to(max_mass)
   claim never panics
   claim (result is none) == (amount.mass == 0)
