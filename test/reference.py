@@ -152,8 +152,9 @@ def check_full_tree(levels):
     check(model, [(0, 1000 << levels, 2650, 912345)], list(range(2500, 120000, 7300)), [900000])
 
 
-for seed in range(200):
-    check_random_tree(random.Random(seed))
-check_heaviest_cube()
-check_halves()
-check_full_tree(7)
+if __name__ == "__main__":
+    for seed in range(200):
+        check_random_tree(random.Random(seed))
+    check_heaviest_cube()
+    check_halves()
+    check_full_tree(7)

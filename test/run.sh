@@ -49,19 +49,30 @@ for benches in 0,1 "$(seq -s , 0 5000)"; do
 done
 
 # So does help that can't be written.
-for command in '' table sample; do
+for command in '' table sample import; do
   expect_exit 3 to_full_disk "$PROGRAM" $command --help
   expect_text err 'the output is incomplete: "standard output": the disk is full'
   expect_exit 3 to_closed_output "$PROGRAM" $command --help
   expect_text err 'the output is incomplete'
 done
 
-# A sample doesn't replace a model, or write through a link.
+# Neither a sample nor an import replaces a model, or writes through a link.
+printf 'x,y,z,dx,dy,dz,density,grade\n0,0,0.5,1,1,1,2.56,0\n' > blocks.csv
 cp cube.qbm before.qbm
 ln -s cube.qbm link.qbm
 ln -s absent.qbm dangling.qbm
 for name in cube.qbm link.qbm dangling.qbm; do
   expect_exit 3 "$PROGRAM" sample beds $name
+  expect_exit 3 "$PROGRAM" import blocks.csv $name
 done
 cmp cube.qbm before.qbm
 test ! -e absent.qbm
+
+expect_exit 2 "$PROGRAM" import . new.qbm
+expect_exit 3 "$PROGRAM" import blocks.csv .
+expect_exit 3 "$PROGRAM" import blocks.csv absent/new.qbm
+
+# If only the summary is lost, the whole model stays.
+expect_exit 3 to_full_disk "$PROGRAM" import blocks.csv new.qbm
+expect_text err 'the output is incomplete'
+cmp new.qbm cube.qbm
