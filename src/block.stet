@@ -57,3 +57,24 @@ pub fn Region.octant(self, octant: Octant) -> Region {
 pub fn Region.shared_volume(self, other: Region) -> i128 {
   i128(@x.shared_length(other.x)) * @y.shared_length(other.y) * @z.shared_length(other.z)
 }
+
+// The rest is for the claims.
+
+pub spec data Point { x: Int, y: Int, z: Int }
+
+pub spec fn Region.has(self, point: Point) -> Bool {
+  @x.low <= point.x < @x.high and @y.low <= point.y < @y.high and @z.low <= point.z < @z.high
+}
+
+// The regions have some length in common along every axis.
+pub spec fn Region.overlaps(self, other: Region) -> Bool {
+  max(@x.low, other.x.low) < min(@x.high, other.x.high)
+    and max(@y.low, other.y.low) < min(@y.high, other.y.high)
+    and max(@z.low, other.z.low) < min(@z.high, other.z.high)
+}
+
+pub spec fn are_apart(blocks: [Block]) -> Bool {
+  every i in 0..blocks.size {
+    every j in 0..i { not blocks[i].region.overlaps(blocks[j].region) }
+  }
+}
