@@ -1,8 +1,7 @@
 // The geologist's blocks, and the boxes of space that they fill.
-import ./rock { Rock }
+import ./rock { Rock, max_edge }
 
-// In millimetres. The range has room for any face that can be read, and for a cube that starts
-// there.
+// In millimetres. The distance between any two fits in an Int.
 pub const max_coordinate = 2_000_000_000_000_000_000
 pub type Coordinate = Int where -max_coordinate <= it <= max_coordinate
 
@@ -14,8 +13,10 @@ pub data Region { x: Span, y: Span, z: Span }
 pub type Axis = Int where 0 <= it <= 2
 pub type Octant = Int where 0 <= it <= 7
 
-// `line` is where the block's row starts in its file.
+// `line` is where the block's row starts in its file. There's room for a cube at any block's
+// corner.
 pub data Block { region: Region, rock: Rock, line: Size }
+  where max(region.x.low, max(region.y.low, region.z.low)) <= max_coordinate - max_edge
 
 pub fn Span.length(self) -> Int { @high - @low }
 
@@ -77,4 +78,25 @@ pub spec fn are_apart(blocks: [Block]) -> Bool {
   every i in 0..blocks.size {
     every j in 0..i { not blocks[i].region.overlaps(blocks[j].region) }
   }
+}
+
+// Each face is within the cube, and a whole number of steps from its corner.
+pub spec fn are_on_grid(blocks: [Block], cube: Region, step: Int) -> Bool {
+  step > 0 and every each in blocks {
+    each.region.x.is_on_grid(cube.x, step)
+      and each.region.y.is_on_grid(cube.y, step)
+      and each.region.z.is_on_grid(cube.z, step)
+  }
+}
+
+pub spec fn Span.is_on_grid(self, whole: Span, step: Int) -> Bool {
+  step > 0
+    and whole.low <= @low
+    and @high <= whole.high
+    and (@low - whole.low) % step == 0
+    and (@high - whole.low) % step == 0
+}
+
+pub spec fn Region.is_cube(self, edge: Int) -> Bool {
+  @x.high - @x.low == edge and @y.high - @y.low == edge and @z.high - @z.low == edge
 }
