@@ -56,7 +56,11 @@ pub fn Region.octant(self, octant: Octant) -> Region {
 
 // In cubic millimetres.
 pub fn Region.shared_volume(self, other: Region) -> i128 {
-  i128(@x.shared_length(other.x)) * @y.shared_length(other.y) * @z.shared_length(other.z)
+  require max(other.x.length(), max(other.y.length(), other.z.length())) <= max_edge
+  claim 0 <= result <= rock.volume(max_edge)
+
+  area = @x.shared_length(other.x) * @y.shared_length(other.y)
+  i128(area) * @z.shared_length(other.z)
 }
 
 // The rest is for the claims.

@@ -46,7 +46,9 @@ fn fit_blocks(blocks: [Block]) -> Fit {
 }
 
 fn encode_blocks(blocks: [Block], fit: Fit) -> List<u8> {
-  root = block_tree.build(blocks, fit.cube, max_cells) catch _ {
+  proved require block.are_apart(blocks) and fit.holds(blocks)
+
+  root = block_tree.build(blocks, fit, max_cells) catch _ {
     fail beyond_limit(fit.frame.smallest_edge, "more than 50 million cells")
   }
 

@@ -3,7 +3,7 @@ import ./grid
 import ./helpers { block_at, random_blocks }
 
 fn tree_of(blocks: [Block], max_cells: Size = 50_000_000) -> Node {
-  build(blocks, grid.fit(blocks).cube, max_cells)
+  build(blocks, grid.fit(blocks), max_cells)
 }
 
 // The slow way: look up every smallest cell, and join eight equal leaves into one.
