@@ -27,19 +27,60 @@ pub fn Numeral.rounded(self, places: Places) -> i128 { @rounded_with(0, self, pl
 
 // Adds this many halves of `other`, and then rounds as `rounded` does.
 pub fn Numeral.rounded_with(self, halves: Halves, other: Numeral, places: Places) -> i128 {
+  spec all_places = max(places, max(@fraction.size, other.fraction.size))
+  spec unit = 10.power(all_places - places)
+  spec doubled_sum = 2 * @units(all_places) + halves * other.units(all_places)
+  claim (2 * result - 1) * unit <= doubled_sum < (2 * result + 1) * unit
+  claim 2 * result.abs() <= (2 * @whole + other.whole + 3) * 10.power(places) + 4
+
   // This works out twice the sum, rounded down. The places that are dropped only give a carry.
   var carry = 0
   for place in reverse places..max(places, max(@fraction.size, other.fraction.size)) {
-    carry = (carry + 2 * @digit(place) + halves * other.digit(place)).floor_div(10)
+    invariant -3 <= carry <= 3
+    invariant is_floor(
+      2 * @units(place) + halves * other.units(place) + carry,
+      doubled_sum,
+      10.power(all_places - place),
+    )
+
+    column = carry + 2 * @digit(place) + halves * other.digit(place)
+    spec kept = 2 * @units(place) + halves * other.units(place)
+    prove @units(place + 1) == 10 * @units(place) + @digit(place)
+    prove other.units(place + 1) == 10 * other.units(place) + other.digit(place)
+    prove 2 * @units(place + 1) + halves * other.units(place + 1) + carry == 10 * kept + column by {
+      cases halves
+    }
+
+    carry = column.floor_div(10)
+    prove 10.power(all_places - place) == 10 * 10.power(all_places - (place + 1))
+    proof drops_a_place(
+      10 * kept + column,
+      kept + carry,
+      doubled_sum,
+      10.power(all_places - (place + 1)),
+    )
   }
 
   doubled = 2 * @truncated(places) + halves * other.truncated(places) + carry
+  prove doubled.abs() <= 2 * @units(places).abs() + other.units(places).abs() + 3 by {
+    cases halves
+  }
+
+  proof halves_go_up(doubled, (doubled + 1) >> 1, doubled_sum, unit)
   (doubled + 1) >> 1
 }
 
 fn Numeral.truncated(self, places: Places) -> i128 {
+  claim result == @units(places)
+  claim result.abs() < (@whole + 1) * 10.power(places)
+
   var units = i128(@with_sign(@whole))
-  for place in 0..places { units = 10 * units + @digit(place) }
+  for place in 0..places {
+    invariant units == @units(place) and units.abs() < (@whole + 1) * 10.power(place)
+
+    units = 10 * units + @digit(place)
+  }
+
   units
 }
 
@@ -50,4 +91,30 @@ fn Numeral.digit(self, place: Size) -> Int {
 
 fn Numeral.with_sign(self, magnitude: Size) -> Int {
   if @is_negative { -magnitude } else { magnitude }
+}
+
+// The rest is for the claims.
+
+// The whole number that the sign, the whole part and this many places spell.
+spec fn Numeral.units(self, places: Int) -> Int {
+  decreases max(places, 0)
+
+  sign = if @is_negative { -1 } else { 1 }
+  if places <= 0 { return sign * @whole }
+  10 * @units(places - 1)
+    + if places <= @fraction.size { sign * (Int(@fraction[places - 1]) - 48) } else { 0 }
+}
+
+spec fn is_floor(quotient: Int, value: Int, unit: Int) -> Bool {
+  quotient * unit <= value < (quotient + 1) * unit
+}
+
+proof fn drops_a_place(fine: Int, coarse: Int, value: Int, unit: Int) {
+  require is_floor(fine, value, unit) and 10 * coarse <= fine < 10 * coarse + 10
+  claim is_floor(coarse, value, 10 * unit)
+}
+
+proof fn halves_go_up(doubled: Int, nearest: Int, value: Int, unit: Int) {
+  require is_floor(doubled, value, unit) and 2 * nearest - 1 <= doubled <= 2 * nearest
+  claim (2 * nearest - 1) * unit <= value < (2 * nearest + 1) * unit
 }
