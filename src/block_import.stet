@@ -5,6 +5,7 @@ import ./block_tree
 import ./cuts { Cuts }
 import ./grid { Fit }
 import ./model_file { ModelFile }
+import ./node_rules
 import ./octree
 import ./overlap
 import ./plan { Plan, metres_text }
@@ -22,6 +23,24 @@ pub data Imported { model: List<u8>, summary: Text }
 pub data BadBlocks { message: Text }
 
 pub fn convert(bytes: [u8], options: ReadOptions) -> Imported {
+  // The model is the tree of just the blocks that were read, on the grid that was chosen for them.
+  claim if succeeds {
+    any block_csv.read_blocks(source, used) returned list {
+      source == bytes and identical(used, options) and any grid.fit(fitted) returned fit {
+        fitted == list.blocks and any writer.encode(frame, root) returned model {
+          result.model == model
+            and frame == fit.frame
+            and block_tree.shows_blocks(root, fit.cube, list.blocks)
+        }
+      }
+    }
+  }
+
+  // This holds because `read_back` checks it.
+  claim if succeeds {
+    ModelFile(result.model) returns file and node_rules.is_sound(file)
+  }
+
   list = block_csv.read_blocks(bytes, options) catch e {
     fail BadBlocks { message: "line {e.line}: {e.message}" }
   }

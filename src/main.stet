@@ -108,6 +108,11 @@ fn write_sample(sample: Sample, file: cli.File) {
 }
 
 fn import_blocks(blocks: cli.File, model: cli.File, options: ImportOptions) {
+  // A refusal saves nothing and prints nothing.
+  claim before io.save_new(_, _, _) { block_import.convert returned _ }
+  claim before io.with_stdout(_) { io.save_new returned _ }
+  claim if succeeds { has_imported(blocks, model, options) }
+
   read_options = ReadOptions.parse(options.columns, options.missing_grade) catch e {
     fail Failure { exit_code: exit_bad_input, message: e.message }
   }
@@ -145,12 +150,13 @@ fn main() -> u8 {
   // The only write is one that fails if the file exists, so a planner's model is never replaced.
   claim never uses files except [files.read, io.save_new]
 
-  // The exceptions only make the five samples. Those depend on no input, and the tests make them
-  // all.
+  // The five samples depend on no input, and the tests make them all. The writer is only tested
+  // too, so `read_back` panics if an imported model isn't sound.
   claim never panics except [
     samples.hill_node,
     samples.hill_rock,
     samples.beds_with_last_link,
+    block_import.read_back,
     writer.encode,
     writer.count_parents,
     writer.Sections.add,
@@ -168,21 +174,27 @@ fn main() -> u8 {
   // `table` saves nothing, whether or not it succeeds.
   claim cli.read.calls.size == 1
   claim before io.save_new(_, _, _) {
-    any cli.read<Command>(_, _, _, _, _) returned command { command is :sample(_, _) }
+    any cli.read<Command>(_, _, _, _, _) returned command {
+      command is :sample(_, _) | :import(_, _, _)
+    }
   }
 
   claim every cli.read<Command>(_, _, _, _, _) failed e { e.reason is :help or result == 2 }
-  claim if Plan.parse failed _ or io.read failed _ { result == 2 }
+  claim if Plan.parse failed _ or ReadOptions.parse failed _ or io.read failed _ { result == 2 }
 
   // Nothing else makes it fail.
   claim result == 0
     or (any cli.read<Command>(_, _, _, _, _) failed e { e.reason is not :help })
     or Plan.parse failed _
     or load_cells failed _
+    or ReadOptions.parse failed _
+    or io.read failed _
+    or block_import.convert failed _
     or io.with_stdout failed _
     or io.save_new failed _
 
   claim if ModelFile.new failed _ or octree.read_cells failed _ { result == 1 }
+  claim if block_import.convert failed _ { result == 1 }
   claim if io.with_stdout failed _ or io.save_new failed _ { result == 3 }
 
   // These can't report a failure, so output that they lost would look like a crash.
@@ -203,7 +215,7 @@ spec fn has_done(command: Command) -> Bool {
     :sample(name, file) => any io.save_new(path, bytes, _) returned _ {
       path == file.path() and bytes == samples.model_bytes(name)
     }
-    :import(blocks, model, options) => import_blocks(blocks, model, options) returned _
+    :import(blocks, model, options) => has_imported(blocks, model, options)
   }
 }
 
@@ -218,5 +230,19 @@ spec fn has_printed_report(model: cli.File, options: TableOptions) -> Bool {
         } else {
           report.as_table(tally(cells, asked), asked)
         }
+  }
+}
+
+// The model of this file's blocks has been saved, and its summary is all that has been printed.
+spec fn has_imported(blocks: cli.File, model: cli.File, options: ImportOptions) -> Bool {
+  any block_import.convert(bytes, used) returned imported {
+    (any io.read(path, _) returned contents { path == blocks.path() and contents == bytes })
+      and (any ReadOptions.parse(columns, grade) returned asked {
+        columns == options.columns and grade == options.missing_grade and identical(asked, used)
+      })
+      and (any io.save_new(path, saved, _) returned _ {
+        path == model.path() and saved == imported.model
+      })
+      and io.printed() == imported.summary
   }
 }
