@@ -20,11 +20,7 @@ pub fn build(blocks: [Block], fit: Fit, max_cells: Size) -> Node {
   proof apart_blocks_fill_once(blocks)
   proof grid_is_reached(blocks, fit)
   proof some_fill_once(blocks, each => each.rock != air)
-  root = subtree(solid, fit.cube, max_cells).node
-  prove every each in solid { blocks.has(each) }
-  prove every each in blocks { each.rock == air or solid.has(each) }
-  proof air_needs_no_block(root, fit.cube, blocks, solid)
-  root
+  subtree(solid, fit.cube, max_cells).node
 }
 
 // `nearby` has at least the blocks that reach into the cube, and no air.

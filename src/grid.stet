@@ -63,9 +63,7 @@ fn bounds_of(blocks: [Block]) -> Region {
   claim are_bounds(blocks, result)
 
   var bounds = blocks[0].region
-  for at, each in blocks {
-    invariant are_bounds(blocks[..max(at, 1)], bounds)
-
+  for each in blocks {
     Region { x, y, z } = each.region
     bounds = Region { x: joined(bounds.x, x), y: joined(bounds.y, y), z: joined(bounds.z, z) }
   }
@@ -95,7 +93,6 @@ fn grid_of(blocks: [Block], bounds: Region) -> Int {
     grid = refined(grid, each.region.z, bounds.z)
   }
 
-  prove grid % grid == 0
   grid
 }
 

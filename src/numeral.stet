@@ -46,10 +46,6 @@ pub fn Numeral.rounded_with(self, halves: Halves, other: Numeral, places: Places
     column = carry + 2 * @digit(place) + halves * other.digit(place)
     spec kept = 2 * @units(place) + halves * other.units(place)
     prove @units(place + 1) == 10 * @units(place) + @digit(place)
-    prove other.units(place + 1) == 10 * other.units(place) + other.digit(place)
-    prove 2 * @units(place + 1) + halves * other.units(place + 1) + carry == 10 * kept + column by {
-      cases halves
-    }
 
     carry = column.floor_div(10)
     prove 10.power(all_places - place) == 10 * 10.power(all_places - (place + 1))

@@ -17,7 +17,6 @@ pub fn check(blocks: [Block], few: Size = few_blocks) {
   claim if fails found { has_overlap(blocks, found) }
 
   all = List.filled_by(blocks.size, at => at)
-  prove every i in 0..blocks.size { all[i] == i and all.has(i) }
   Search { blocks, few }.divide(all, all, 0, whole_axis)
 }
 

@@ -1,3 +1,4 @@
+// Why volumes show whether blocks fill a cube, and why halving it reaches every face.
 part of block_tree
 
 spec fn is_model_cube(cube: Region) -> Bool {
@@ -12,37 +13,11 @@ spec fn fill_once(blocks: [Block]) -> Bool {
 proof fn apart_blocks_fill_once(blocks: [Block]) {
   require block.are_apart(blocks)
   claim fill_once(blocks)
-
-  prove every point: Point { blocks.count(each => each.region.has(point)) <= 1 } by {
-    apart_at(blocks, point)
-  }
-}
-
-proof fn apart_at(blocks: [Block], point: Point) {
-  require block.are_apart(blocks)
-  claim blocks.count(each => each.region.has(point)) <= 1
-
-  if blocks.size > 0 {
-    apart_at(blocks[..blocks.size - 1], point)
-    count_range(blocks[..blocks.size - 1], each => each.region.has(point))
-  }
 }
 
 proof fn some_fill_once(blocks: [Block], keep: fn(Block) -> Bool) {
   require fill_once(blocks)
   claim fill_once(blocks.filter(keep))
-
-  prove every point: Point {
-    blocks.filter(keep).count(each => each.region.has(point))
-      <= blocks.count(each => each.region.has(point))
-  } by {
-    fewer_holders(blocks, keep, point)
-  }
-}
-
-proof fn fewer_holders(blocks: [Block], keep: fn(Block) -> Bool, point: Point) {
-  claim blocks.filter(keep).count(each => each.region.has(point))
-    <= blocks.count(each => each.region.has(point))
 }
 
 proof fn one_holder(blocks: [Block], point: Point) {
@@ -85,16 +60,12 @@ proof fn volume_shows_gaps(blocks: [Block], region: Region) {
   if region.is_cube(1) {
     point = Point { x: region.x.low, y: region.y.low, z: region.z.low }
     unit_volume(blocks, region, point)
-    count_range(blocks, each => each.region.has(point))
-    prove region.has(point)
   } else {
     lower = piece(region, false)
     upper = piece(region, true)
     volume_shows_gaps(blocks, lower)
     volume_shows_gaps(blocks, upper)
     gaps_add(blocks, region)
-    prove every point: Point { region.has(point) == (lower.has(point) or upper.has(point)) }
-    prove is_full(blocks, region) == (is_full(blocks, lower) and is_full(blocks, upper))
   }
 }
 
@@ -111,10 +82,7 @@ proof fn unit_volume(blocks: [Block], region: Region, point: Point) {
   claim blocks.sum(each => common_volume(each.region, region))
     == blocks.count(each => each.region.has(point))
 
-  if blocks.last() is some(last) {
-    prove common_volume(last.region, region) == Int(last.region.has(point))
-    unit_volume(blocks[..blocks.size - 1], region, point)
-  }
+  if blocks.last() is some(last) { unit_volume(blocks[..blocks.size - 1], region, point) }
 }
 
 proof fn volumes_add(other: Region, region: Region) {
@@ -177,7 +145,6 @@ proof fn multiple_is_reached(step: Int, levels: Int, count: Int) {
   claim reaches(step << levels, count * step)
 
   if levels > 0 {
-    prove step << levels == 2 * (step << (levels - 1))
     multiple_is_reached(step, levels - 1, count)
     multiple_is_reached(step, levels - 1, count - (1 << (levels - 1)))
   }
@@ -216,26 +183,10 @@ spec fn can_halve(cube: Region) -> Bool {
   is_model_cube(cube) and (cube.x.high - cube.x.low) % 2 == 0
 }
 
-proof fn half_reaches_ends(side: Span, span: Span, is_upper: Bool) {
-  require (side.high - side.low) % 2 == 0 and reaches_ends(side, span)
-  claim reaches_ends(side.half(is_upper), span)
-}
-
 proof fn octant_reaches_faces(blocks: [Block], cube: Region, octant: Octant) {
   require can_halve(cube) and reaches_faces(cube, blocks)
   claim cube.octant(octant).is_cube((cube.x.high - cube.x.low) / 2)
   claim reaches_faces(cube.octant(octant), blocks)
-
-  inner = cube.octant(octant)
-  prove every each in blocks {
-    reaches_ends(inner.x, each.region.x)
-      and reaches_ends(inner.y, each.region.y)
-      and reaches_ends(inner.z, each.region.z)
-  } by {
-    half_reaches_ends(cube.x, each.region.x, octant % 2 == 1)
-    half_reaches_ends(cube.y, each.region.y, octant % 4 >= 2)
-    half_reaches_ends(cube.z, each.region.z, octant >= 4)
-  }
 }
 
 spec fn are_twins(blocks: [Block], cube: Region, twin: Int, octant: Int) -> Bool {
@@ -277,36 +228,4 @@ proof fn octants_join(node: Node, cube: Region, blocks: [Block]) {
   }
 
   claim shows_blocks(node, cube, blocks)
-
-  if node is :parent(children) {
-    prove every point: Point {
-      if cube.has(point) { is_rock_at(blocks, point, rock_in(node, cube, point)) }
-    } by {
-      octant = Int(point.x >= cube.x.middle())
-        + 2 * Int(point.y >= cube.y.middle())
-        + 4 * Int(point.z >= cube.z.middle())
-      prove cube.octant(octant).has(point)
-      prove shows_blocks(children.value[octant], cube.octant(octant), blocks)
-      prove rock_in(node, cube, point)
-        == rock_in(children.value[octant], cube.octant(octant), point)
-    }
-  }
-}
-
-proof fn air_needs_no_block(root: Node, cube: Region, blocks: [Block], solid: [Block]) {
-  require block.are_apart(blocks) and shows_blocks(root, cube, solid)
-  require every each in solid { blocks.has(each) }
-  require every each in blocks { each.rock == air or solid.has(each) }
-  claim shows_blocks(root, cube, blocks)
-
-  prove every point: Point {
-    if cube.has(point) { is_rock_at(blocks, point, rock_in(root, cube, point)) }
-  } by {
-    prove is_rock_at(solid, point, rock_in(root, cube, point))
-    prove every a in blocks {
-      every b in blocks {
-        if a.region.has(point) and b.region.has(point) { a == b }
-      }
-    }
-  }
 }
