@@ -1,7 +1,7 @@
 # quarry
 Turns an octree model of a quarry's rock into a table of tonnes and mass-weighted average grade, for
 each bench and grade band. It refuses a model whose links are corrupt, and says where the fault is.
-[FORMAT.md](FORMAT.md) defines the binary file.
+It also imports a model from a CSV of blocks. [FORMAT.md](FORMAT.md) defines the binary file.
 
 Build it with `stet release -o out/quarry`, and then:
 
@@ -23,6 +23,9 @@ The table goes on with all the benches together, the rock above and below them, 
   one band.
 - `--csv` prints a row for each bench and band, and for the rock above and below, with no totals.
 
+**Lists take no thousands separators.** Commas separate the numbers, so `--benches 990,1,000` means
+990, 1 and 0. Write `990,1000`.
+
 The samples are `beds`, a 20 m cube that you can check by hand, `hill`, a limestone hill from 40 to
 180 m, and three corrupt ones: `shared`, `looped` and `out-of-range`.
 
@@ -34,6 +37,41 @@ It exits with 1 for a corrupt model, 2 for a wrong argument or a file that can't
 can't write. If the reader of a pipe goes away, as with `| head`, it exits quietly with 141. It needs
 about four times the file's size in memory. The largest model, 406 million cells in 4 GiB, takes
 about 40 seconds.
+
+## Importing blocks
+
+    $ cat blocks.csv
+    x,y,z,dx,dy,dz,density,grade
+    500005,6200005,102.5,10,10,5,2.6,90
+    500015,6200005,102.5,10,10,5,2.4,60
+    500005,6200005,107.5,10,10,5,2.2,80
+    500012.5,6200002.5,107.5,5,5,5,2.2,20
+    $ out/quarry import blocks.csv pit.qbm
+    Blocks: 4
+    Grades filled in: 0
+    Elevations (m): 100 to 110
+    Grid (m): 5
+    Cells: 22
+    Tonnes: 3,875.000
+    Grade (%): 72.9032
+
+The first row names the columns, in any order and letter case, and other columns are ignored. `x`,
+`y` and `z` are a block's centre and `dx`, `dy` and `dz` its size, in metres. `density` is in t/m³, up
+to 65.535, and `grade` in percent. Faces are rounded to the millimetre, density to the kg/m³ and
+grade to four places, with halves going to the higher number. A block of density 0 is air, and so is
+space with no block. Blocks may touch, but not overlap.
+
+- `--columns x=XC,grade=CaCO3` gives other headings for any of the columns.
+- `--missing-grade 10` fills in a blank or negative grade, which is otherwise refused.
+
+The grid is the largest length that divides every face's distance from the blocks' lowest south-west
+corner. So one stray block can make it tiny, and a model of over 50 million cells is refused.
+
+It exits with 1 for blocks that are refused, naming the lines at fault or the grid, 2 for a wrong
+argument or a file that can't be read, and 3 if the model exists or can't be written. A million
+blocks of 10 × 10 × 5 m take about 3 seconds and 300 MB. Nearly 50 million cells take about 10
+seconds and 2.3 GB, and refusing more has taken up to 7 seconds and 1.5 GB. The slowest shape that's
+known takes minutes: thousands of 1 mm sheets of one rock, 10 km wide, under a million other blocks.
 
 ## What's proved
 The proofs suppose that memory doesn't run out. They judge a file by FORMAT.md's rules, as
@@ -63,15 +101,30 @@ src/header_rules.stet and src/node_rules.stet restate them.
   to the nearest kilogram, and a grade is mineral over mass to the nearest part per million, both
   with halves going up.
 
+**Importing**
+- A number, or a centre plus or minus half a size, is rounded from all its places to the nearest
+  unit, with halves going to the higher number.
+- Once the blocks are read, they're refused for overlapping if two of them share some space, and only
+  then. The lines that are found are those of two such blocks.
+- The cube holds every block, and its corner is at their westmost, southmost and lowest faces. The
+  grid is the largest that every face is on, and fewer levels wouldn't hold them.
+- At every point of the cube, the tree that's given to the writer has the density and grade of the
+  block that's there, or air if there's none. Writing that tree as bytes is only tested.
+- That `table` accepts those bytes is checked on every import, by reading them before they're saved.
+- If the options or the blocks are refused, nothing is saved, and no summary is printed.
+
 **The command**
 - An exit code of 0 means that `table` has printed the report of all the named model's cells, with
-  the options that were read, and nothing else, or that `sample` has saved its file, or that help was
-  asked for.
+  the options that were read, and nothing else, or that `sample` has saved its file, or that
+  `import` has saved the named file's model and printed just its summary, or that help was asked for.
 - The command only fails for arguments that are refused or a file that can't be read, with 2, for a
-  corrupt model, with 1, or for a write that's reported to have failed, with 3.
+  corrupt model or blocks that are refused, with 1, or for a write that's reported to have failed,
+  with 3.
 - No file or argument can make `table` crash or a sum overflow. Checking the file, adding it up and
   laying out the report always end.
-- `table` writes no file, and `sample` only writes by a call that refuses an existing file.
+- Nor can any make `import` crash, leaving aside the writer, the check of its bytes and the stack's
+  depth. Finding overlaps, choosing the grid and building the tree always end.
+- `table` writes no file. `sample` and `import` only write by a call that refuses an existing file.
 
 ## What's only tested
 - Which fault is named when more than one would be true, such as a loop that also shares a node, and
@@ -82,9 +135,15 @@ src/header_rules.stet and src/node_rules.stet restate them.
   commas in tonnes, and joining the rows into a table or CSV. The one line that passes the table's
   sections on to be laid out is among these.
 - That a full disk or a closed output is reported as a failed write.
-- The samples and the code that writes them, including that it doesn't crash.
+- The samples, and the code that writes them and imported models, including that it doesn't crash.
+- Reading `import`'s options, and a CSV's rows, columns and digits into blocks, with air, missing
+  grades and which rows are refused.
+- That an import has the fewest cells, which models are refused as too large, and the summary's text.
+- From end to end, that an imported model's table is the one that its blocks give.
 
-Speed and memory were only measured by hand.
+Speed and memory were measured by hand. test/import_large.py only checks that a million blocks, and
+some awkward shapes, each take under two minutes.
 
 test/reference.py compares every name and figure that the built program prints, in both formats,
-with a separate writer and exact fractions. test/run.sh tries its exit codes on real files.
+with a separate writer and exact fractions. test/import_reference.py does the same for random
+imports, and compares their trees too. test/run.sh tries the exit codes on real files.
