@@ -56,8 +56,8 @@ about 40 seconds.
     Grade (%): 72.9032
 
 The first row names the columns, in any order and letter case, and other columns are ignored. `x`,
-`y` and `z` are a block's centre and `dx`, `dy` and `dz` its size, in metres. `density` is in t/m³, up
-to 65.535, and `grade` in percent. Faces are rounded to the millimetre, density to the kg/m³ and
+`y` and `z` are a block's centre and `dx`, `dy` and `dz` its size, in metres. `density` is in t/m³,
+up to 65.535, and `grade` in percent. Faces are rounded to the millimetre, density to the kg/m³ and
 grade to four places, with halves going to the higher number. A block of density 0 is air, and so is
 space with no block. Blocks may touch, but not overlap.
 

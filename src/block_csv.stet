@@ -117,6 +117,8 @@ fn Row.grade(self) -> Grade? {
 }
 
 fn Row.metres(self, column: Column) -> Numeral {
+  claim if succeeds { result.whole < metres_limit }
+
   number = @number(column)
   if number.whole >= metres_limit { fail @refusal(column, "is out of range") }
   number

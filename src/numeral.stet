@@ -31,7 +31,9 @@ pub fn Numeral.rounded_with(self, halves: Halves, other: Numeral, places: Places
   spec unit = 10.power(all_places - places)
   spec doubled_sum = 2 * @units(all_places) + halves * other.units(all_places)
   claim (2 * result - 1) * unit <= doubled_sum < (2 * result + 1) * unit
-  claim 2 * result.abs() <= (2 * @whole + other.whole + 3) * 10.power(places) + 4
+
+  // This shows that a face in millimetres is in range.
+  claim if places == 3 { result.abs() <= 1000 * @whole + 500 * other.whole + 2000 }
 
   // This works out twice the sum, rounded down. The places that are dropped only give a carry.
   var carry = 0
@@ -45,7 +47,13 @@ pub fn Numeral.rounded_with(self, halves: Halves, other: Numeral, places: Places
 
     column = carry + 2 * @digit(place) + halves * other.digit(place)
     spec kept = 2 * @units(place) + halves * other.units(place)
-    prove @units(place + 1) == 10 * @units(place) + @digit(place)
+
+    // One more place is ten times the places that are kept, plus this column.
+    prove 2 * @units(place + 1) + halves * other.units(place + 1) + carry == 10 * kept + column by {
+      prove @units(place + 1) == 10 * @units(place) + @digit(place)
+      prove other.units(place + 1) == 10 * other.units(place) + other.digit(place)
+      cases halves
+    }
 
     carry = column.floor_div(10)
     prove 10.power(all_places - place) == 10 * 10.power(all_places - (place + 1))

@@ -86,7 +86,7 @@ def check_import(rng):
     levels = (max(distances) // grid - 1).bit_length()
     rock_at = {}
     for faces, rock, _ in blocks:
-        spans = [range((low - c) // grid, (high - c) // grid) for (low, high), c in zip(faces, corner)]
+        spans = [range((a - c) // grid, (b - c) // grid) for (a, b), c in zip(faces, corner)]
         rock_at |= dict.fromkeys(itertools.product(*spans), rock)
     tree = plain_tree(rock_at, 0, 0, 0, 1 << levels)
     cells = [(corner[2] + z * grid, grid, *rock) for (_, _, z), rock in rock_at.items()]
