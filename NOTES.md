@@ -1,11 +1,9 @@
 # Notes
 
 ## Open questions
-- Does `import` judge a density or a grade before or after rounding it? Here it's after, so that an
-  export's stray last digits don't matter. A grade of 100.00004 is 100, one of -0.00005 is 0 and not
-  missing, and a density of -0.0005 is air.
-- Should `import` remove MODEL if it can't print the summary? Here the model is complete, so it
-  stays, and the exit code is 3.
+- Should `--out` replace a model? The ticket replaces any FILE without asking, but rule 6 says that
+  models are never overwritten. Here rule 6 wins: if FILE is MODEL or any other model, it's left
+  alone, and the exit code is 3. A model is any file that starts with `QBM1`, even a corrupt one.
 
 ## Rules that must always hold
 1. All the rock is counted exactly once: the table's parts, with the rock above and below the
@@ -19,6 +17,9 @@
 7. For any benches and bands, an imported model's table is exactly what its blocks give, once their
    faces, densities and grades are rounded. No rock is lost, counted twice or moved.
 8. `table` accepts every model that `import` saves.
+9. After `table --out FILE` exits with 0, FILE holds the whole report and nothing else.
+10. A run that's refused, or that can't write the whole report, leaves FILE as it was, or absent if
+    it was absent.
 
 ## Other rules
 - A table's figures are rounded only when they're printed, with halves going up: tonnes to the
@@ -42,3 +43,9 @@
   field that isn't closed or has text after it, and a CR with no LF, are refused with 1.
 - Both sides of `=` in `--columns` may be in any letter case. One column may serve several names, as
   in `dx=size,dy=size`.
+- `import` judges a density or a grade after rounding it. A grade of 100.00004 is 100, one of
+  -0.00005 is 0 and not missing, and a density of -0.0005 is air.
+- If only `import`'s summary can't be printed, the saved model stays, and the exit code is 3.
+- `--out` refuses, with 3, an existing file that it can't read, since that might be a model.
+- FILE is looked at last, so a wrong argument or a corrupt model is reported ahead of a FILE that
+  can't be saved.
