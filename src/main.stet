@@ -25,6 +25,7 @@ data TableOptions {
   benches: Text,          // the elevations between benches, in metres, as in 100,110,120
   bands: Text = "0,100",  // the cut-off grades between bands, in percent, as in 50,85
   csv: Bool,              // print CSV, with no totals
+  out: cli.File?,         // save the report to this file, replacing it unless it's a model
 }
 
 data ImportOptions {
@@ -35,7 +36,7 @@ data ImportOptions {
 Command is cli.Cli
 
 TableOptions is cli.Cli {
-  benches as "--benches ELEVATIONS", bands as "--bands CUTOFFS"
+  benches as "--benches ELEVATIONS", bands as "--bands CUTOFFS", out as "--out FILE"
 }
 
 ImportOptions is cli.Cli {
@@ -73,8 +74,8 @@ fn load_cells(model: cli.File) -> List<Cell> {
   }
 }
 
-fn print_table(model: cli.File, options: TableOptions) {
-  claim never uses files except [files.read]
+fn write_table(model: cli.File, options: TableOptions) {
+  claim never uses files except [files.read, io.save_new, io.save]
   claim never panics
 
   // Nothing is printed for a model that's refused. Otherwise it's the report of all its cells.
@@ -90,7 +91,37 @@ fn print_table(model: cli.File, options: TableOptions) {
 
   bands = tally(load_cells(model), plan)
   text = if options.csv { report.as_csv(bands, plan) } else { report.as_table(bands, plan) }
-  print_text(text)
+  if options.out is some(file) { save_report(file, text) } else { print_text(text) }
+}
+
+fn save_report(file: cli.File, text: Str) {
+  // Taking a free name in one step keeps a model that another run makes meanwhile.
+  {
+    io.save_new(file.path(), text) catch io.Error { reason: :exists, .. } {
+      replace_unless_model(file, text)
+    }
+  } catch io.Error(e) {
+    fail Failure { exit_code: exit_write_failed, message: "{e}" }
+  }
+}
+
+fn replace_unless_model(file: cli.File, text: Str) {
+  if holds_model(file.path()) {
+    message = "{file.text()}: it's a model, and models are never replaced"
+    fail Failure { exit_code: exit_write_failed, message }
+  }
+
+  io.save(file.path(), text)
+}
+
+// A corrupt model counts too, since it may yet be mended. This fails for anything but an ordinary
+// file or a free name: a pipe or a device can't be looked into safely, or replaced whole.
+fn holds_model(path: Path) -> Bool {
+  stat = io.stat(path) else return false
+  if stat.kind is :folder { fail io.error(path, :is_folder) }
+  if stat.kind is not :file { fail io.error(path, :not_file) }
+
+  io.open(path).read_exact(0, layout.magic.size) is some(start) and start == layout.magic.bytes
 }
 
 fn print_text(text: Str) {
@@ -140,15 +171,15 @@ fn run() {
   }
 
   match command {
-    :table(model, options) => print_table(model, options)
+    :table(model, options) => write_table(model, options)
     :sample(name, file) => write_sample(name, file)
     :import(blocks, model, options) => import_blocks(blocks, model, options)
   }
 }
 
 fn main() -> u8 {
-  // The only write is one that fails if the file exists, so a planner's model is never replaced.
-  claim never uses files except [files.read, io.save_new]
+  // Both writes are all or nothing, and only `io.save` can replace a file.
+  claim never uses files except [files.read, io.save_new, io.save]
 
   // The five samples depend on no input, and the tests make them all. The writer is only tested
   // too, so `read_back` panics if an imported model isn't sound.

@@ -115,6 +115,120 @@ test "of two samples saved to one name at once, just one is written" with scenar
   with_tool(() => scenarios.check_concurrent("sample beds new.qbm", "sample looped new.qbm"))
 }
 
+const save_table = "table beds.qbm --benches 6,15 --out"
+
+test "--out saves just what would be printed, whatever was there" with scenarios {
+  command = "table beds.qbm --benches 6,15 {each("--bands 80", "--csv")}"
+  name = each("report.txt", "report.csv", "report.qbm")
+  earlier: Text? = each(none, "", "QBM", "a longer report\n".repeat(1000))
+  with_tool(() => {
+    if earlier is some(text) { write_file(name, text) }
+    expect run_command("{command} --out {name}") == CommandResult {}
+    expect read_file(name) == run_command(command).stdout
+  })
+}
+
+test "a rerun replaces the report, and another command finds the new one" with scenarios {
+  columns = "x=zone,y=floor_m,z=top_m,dx=band_from_pct,dy=band_to_pct,dz=tonnes,density=tonnes"
+  with_tool(() => {
+    expect run_command("{save_table} report.txt --bands 80") == CommandResult {}
+    expect run_command("{save_table} report.txt --csv") == CommandResult {}
+    outcome = run_command("import report.txt pit.qbm --columns {columns},grade=grade_pct")
+    expect outcome.exit_code == 1 and outcome.stdout == "" and outcome.stderr.contains("line 2")
+  })
+}
+
+test "--out changes no refusal, and a refusal leaves the file as it was" with scenarios {
+  (arguments, exit_code, word) = each(
+    ("beds.qbm --benches 6,l5", 2, "l5"),
+    ("beds.qbm --benches 6,15 --bands 101", 2, "101"),
+    ("beds.qbm", 2, "--benches"),
+    ("absent.qbm --benches 6,15", 2, "no such file"),
+    ("bad.qbm --benches 6,15", 1, "loop"),
+  )
+  name = each("new.txt", "old.txt", "absent/report.txt", "beds.qbm")
+  with_tool(() => {
+    expect run_command("sample looped bad.qbm") == CommandResult {}
+    write_file("old.txt", "the last good report")
+    earlier = scenarios.read_file_bytes(name)
+    outcome = run_command("table {arguments} --out {name}")
+    expect outcome.exit_code == exit_code and outcome.stdout == "" and outcome.stderr.contains(word)
+    expect outcome == run_command("table {arguments}")
+    expect scenarios.read_file_bytes(name) == earlier
+    expect run_command("import new.txt pit.qbm")
+      == refusal(2, "\"new.txt\": no such file or folder")
+  })
+}
+
+test "a second --out, or one with no value, exits with 2" with scenarios {
+  (rest, message) = each(
+    (" a.txt --out b.txt", "--out was given twice"),
+    ("", "--out needs a value after it: FILE"),
+    ("=", "--out: the path is empty"),
+    (" --csv", "--out: for a file whose name looks like an option, write ./NAME"),
+  )
+  with_tool(() => {
+    expect run_command("{save_table}{rest}") == refusal(2, "{message} (see --help)")
+    expect read_file("a.txt") is none and read_file("b.txt") is none
+  })
+}
+
+test "the help shows --out" with scenarios {
+  with_tool(() => {
+    expect run_command("table --help").stdout.contains("--out FILE")
+  })
+}
+
+test "--out makes no folder" with scenarios {
+  with_tool(() => {
+    expect run_command("{save_table} absent/report.txt")
+      == refusal(3, "\"absent/report.txt\": no such file or folder")
+  })
+}
+
+test "--out never replaces a model: its own, another or a corrupt one" with scenarios {
+  name = each("beds.qbm", "other.csv", "looped.qbm", "cut.qbm")
+  with_tool(() => {
+    expect run_command("sample beds other.csv") == CommandResult {}
+    expect run_command("sample looped looped.qbm") == CommandResult {}
+    write_file("cut.qbm", "QBM1")
+    earlier = scenarios.read_file_bytes(name)
+    expect run_command("{save_table} {name}")
+      == refusal(3, "{name}: it's a model, and models are never replaced")
+    expect scenarios.read_file_bytes(name) == earlier
+  })
+}
+
+test "a report that doesn't fit on the disk leaves the file as it was" with scenarios {
+  earlier: Text? = each(none, "the last good report")
+  with_tool(() => {
+    if earlier is some(text) { write_file("report.txt", text) }
+    scenarios.set_disk_fault(:full)
+    expect run_command("{save_table} report.txt") == refusal(3, "\"report.txt\": the disk is full")
+    expect read_file("report.txt") == earlier
+  })
+}
+
+test "a kill, a power cut or a failing disk never leaves part of a report" with scenarios {
+  has_earlier = each(false, true)
+  with_tool(() => {
+    if has_earlier { write_file("report.txt", "the last good report") }
+    scenarios.check_all_or_nothing("{save_table} report.txt")
+  })
+}
+
+test "of two reports saved to one name at once, one is left whole" with scenarios {
+  command = "{save_table} report.txt"
+  with_tool(() => {
+    write_file("report.txt", "the last good report")
+    scenarios.check_concurrent(command, "{command} --csv")
+  })
+}
+
+test "a report doesn't replace a model that's made while it's being saved" with scenarios {
+  with_tool(() => scenarios.check_concurrent("{save_table} new.qbm", "sample beds new.qbm"))
+}
+
 const first_row = "x,y,z,dx,dy,dz,density,grade\n"
 
 // Runs a test's commands on a machine that has these rows in blocks.csv.

@@ -76,3 +76,42 @@ expect_exit 3 "$PROGRAM" import blocks.csv absent/new.qbm
 expect_exit 3 to_full_disk "$PROGRAM" import blocks.csv new.qbm
 expect_text err 'the output is incomplete'
 cmp new.qbm cube.qbm
+
+# A report replaces a longer file, even through a link, and nothing is printed.
+save_report() { timeout 60 "$PROGRAM" table cube.qbm --benches "$(seq -s , 0 5000)" "$@"; }
+save_report > printed.txt
+mkdir reports
+seq 200000 > reports/last.txt
+ln -s reports/last.txt link.txt
+for name in link.txt reports/new.txt; do
+  expect_exit 0 save_report --out $name
+  test ! -s out
+done
+cmp reports/last.txt printed.txt
+cmp reports/new.txt printed.txt
+
+# It never replaces a model, however that's named.
+ln cube.qbm hard.txt
+for name in cube.qbm reports/../cube.qbm link.qbm hard.txt new.qbm; do
+  expect_exit 3 save_report --out $name
+  expect_text err "$name: it's a model"
+  cmp $name before.qbm
+done
+
+# Only an ordinary file can hold a report.
+expect_exit 3 save_report --out reports
+expect_text err "it's a folder"
+mkfifo pipe
+for name in pipe /dev/null; do
+  expect_exit 3 save_report --out $name
+  expect_text err "it's a pipe, a socket or a device"
+done
+
+# A write that stops part of the way leaves the last report, and no other file.
+with_little_room() (trap '' XFSZ; ulimit -f 8; "$@")
+for name in last.txt absent.txt; do
+  expect_exit 3 with_little_room save_report --csv --out reports/$name
+  expect_text err reports/$name
+done
+cmp reports/last.txt printed.txt
+test "$(ls -A reports | tr '\n' ' ')" = 'last.txt new.txt '
