@@ -5,6 +5,7 @@ import system
 import ./block_csv { ReadOptions }
 import ./block_import
 import ./fault { Fault }
+import ./header_rules
 import ./layout
 import ./model_file { ModelFile }
 import ./node_rules
@@ -78,12 +79,13 @@ fn write_table(model: cli.File, options: TableOptions) {
   claim never uses files except [files.read, io.save_new, io.save]
   claim never panics
 
-  // Nothing is printed for a model that's refused. Otherwise it's the report of all its cells.
-  claim before io.with_stdout(_) { load_cells(model) returned _ }
-  claim if succeeds { has_printed_report(model, options) }
+  // Nothing is written for a model that's refused. Otherwise it's the report of all its cells.
+  claim before io.with_stdout(_) { options.out is none and load_cells(model) returned _ }
+  claim before save_report(file, text) { options.out == file and is_report(text, model, options) }
+  claim if succeeds { has_written_report(model, options) }
 
   // A table that couldn't be written never passes for a success, or for a bad model or argument.
-  claim if io.with_stdout failed _ { fails Failure { exit_code: 3, .. } }
+  claim if io.with_stdout failed _ or save_report failed _ { fails Failure { exit_code: 3, .. } }
 
   plan = Plan.parse(options.benches, options.bands) catch e {
     fail Failure { exit_code: exit_bad_input, message: e.message }
@@ -95,6 +97,16 @@ fn write_table(model: cli.File, options: TableOptions) {
 }
 
 fn save_report(file: cli.File, text: Str) {
+  claim succeeds or fails Failure { exit_code: 3, .. }
+
+  // It succeeds just when the report was saved, and only a model or a file's error stops that.
+  claim succeeds == has_saved(file, text)
+  claim succeeds
+    or holds_model returned true
+    or holds_model failed _
+    or io.save failed _
+    or any io.save_new(_, _, _) failed e { e.reason is not :exists }
+
   // Taking a free name in one step keeps a model that another run makes meanwhile.
   {
     io.save_new(file.path(), text) catch io.Error { reason: :exists, .. } {
@@ -117,6 +129,15 @@ fn replace_unless_model(file: cli.File, text: Str) {
 // A corrupt model counts too, since it may yet be mended. This fails for anything but an ordinary
 // file or a free name: a pipe or a device can't be looked into safely, or replaced whole.
 fn holds_model(path: Path) -> Bool {
+  claim never uses files except [files.read]
+
+  // Unless the name is free, the file's first bytes decide, and no sound model is missed.
+  claim every contents: List<u8> {
+    if succeeds and io.holds(path.display(), contents) and not io.stat(path) returned none {
+      result == contents.starts_with("QBM1") and (result or not header_rules.is_sound(contents))
+    }
+  }
+
   stat = io.stat(path) else return false
   if stat.kind is :folder { fail io.error(path, :is_folder) }
   if stat.kind is not :file { fail io.error(path, :not_file) }
@@ -202,12 +223,18 @@ fn main() -> u8 {
       or any cli.read<Command>(_, _, _, _, _) failed e { e.reason is :help }
   }
 
-  // `table` saves nothing, whether or not it succeeds.
+  // `table` saves nothing but its whole report, where --out says, whether or not it succeeds.
   claim cli.read.calls.size == 1
-  claim before io.save_new(_, _, _) {
+  claim before io.save_new(path, bytes, _) {
     any cli.read<Command>(_, _, _, _, _) returned command {
-      command is :sample(_, _) | :import(_, _, _)
+      command is :sample(_, _) | :import(_, _, _) or asks_to_save(command, path, bytes)
     }
+  }
+
+  // Nothing else replaces a file, and that file has just been found not to be a model.
+  claim before io.save(path, bytes, _) {
+    (any cli.read<Command>(_, _, _, _, _) returned command { asks_to_save(command, path, bytes) })
+      and last holds_model(path) returned false
   }
 
   claim every cli.read<Command>(_, _, _, _, _) failed e { e.reason is :help or result == 2 }
@@ -222,11 +249,14 @@ fn main() -> u8 {
     or io.read failed _
     or block_import.convert failed _
     or io.with_stdout failed _
-    or io.save_new failed _
+    or save_report failed _
+    or has_failed_to_save_model()
 
   claim if ModelFile.new failed _ or octree.read_cells failed _ { result == 1 }
   claim if block_import.convert failed _ { result == 1 }
-  claim if io.with_stdout failed _ or io.save_new failed _ { result == 3 }
+  claim if io.with_stdout failed _ or save_report failed _ or has_failed_to_save_model() {
+    result == 3
+  }
 
   // These can't report a failure, so output that they lost would look like a crash.
   claim Console.print never called and Console.line never called
@@ -242,7 +272,7 @@ fn main() -> u8 {
 
 spec fn has_done(command: Command) -> Bool {
   match command {
-    :table(model, options) => has_printed_report(model, options)
+    :table(model, options) => has_written_report(model, options)
     :sample(name, file) => any io.save_new(path, bytes, _) returned _ {
       path == file.path() and bytes == samples.model_bytes(name)
     }
@@ -250,19 +280,50 @@ spec fn has_done(command: Command) -> Bool {
   }
 }
 
-// All that has been printed is the report of this model's cells, with these options.
-spec fn has_printed_report(model: cli.File, options: TableOptions) -> Bool {
+// The report is all that has been printed, or else it's been saved and nothing has been printed.
+spec fn has_written_report(model: cli.File, options: TableOptions) -> Bool {
   any load_cells(loaded) returned cells {
     loaded == model
-      and Plan.parse(options.benches, options.bands) returns asked
-      and io.printed()
-        == if options.csv {
-          report.as_csv(tally(cells, asked), asked)
-        } else {
-          report.as_table(tally(cells, asked), asked)
-        }
+      and report_of(cells, options) is some(text)
+      and if options.out is some(file) {
+        has_saved(file, text) and io.printed() == ""
+      } else {
+        io.printed() == text
+      }
   }
 }
+
+// This is `table` with --out, and these are its file and its report.
+spec fn asks_to_save(command: Command, path: Path, bytes: [u8]) -> Bool {
+  command is :table(model, options)
+    and options.out is some(file)
+    and path == file.path()
+    and is_report(bytes, model, options)
+}
+
+spec fn is_report(bytes: [u8], model: cli.File, options: TableOptions) -> Bool {
+  any load_cells(loaded) returned cells {
+    loaded == model and report_of(cells, options) is some(text) and bytes == text.bytes
+  }
+}
+
+// This doesn't depend on --out. It's none if the benches or the bands are refused.
+spec fn report_of(cells: List<Cell>, options: TableOptions) -> Text? {
+  if Plan.parse(options.benches, options.bands) returns asked {
+    bands = tally(cells, asked)
+    if options.csv { report.as_csv(bands, asked) } else { report.as_table(bands, asked) }
+  } else {
+    none
+  }
+}
+
+spec fn has_saved(file: cli.File, text: Str) -> Bool {
+  (any io.save_new(path, bytes, _) returned _ { path == file.path() and bytes == text.bytes })
+    or any io.save(path, bytes, _) returned _ { path == file.path() and bytes == text.bytes }
+}
+
+// A report's `save_new` doesn't count, since that goes on to replace the file.
+spec fn has_failed_to_save_model() -> Bool { io.save_new failed _ and save_report never called }
 
 // The model of this file's blocks has been saved, and its summary is all that has been printed.
 spec fn has_imported(blocks: cli.File, model: cli.File, options: ImportOptions) -> Bool {
