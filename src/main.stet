@@ -140,9 +140,16 @@ fn holds_model(path: Path) -> Bool {
 
   stat = io.stat(path) else return false
   if stat.kind is :folder { fail io.error(path, :is_folder) }
-  if stat.kind is not :file { fail io.error(path, :not_file) }
+  if stat.kind is not :file or is_device_name(path.display()) { fail io.error(path, :not_file) }
 
   io.open(path).read_exact(0, layout.magic.size) is some(start) and start == layout.magic.bytes
+}
+
+// `io.save` writes straight to these names, even if one leads to an ordinary file, as /dev/stdout
+// may. It goes by their spelling, and itself refuses other routes to a standard stream.
+fn is_device_name(path: Str) -> Bool {
+  names = path.split('/').filter(name => name != "" and name != ".")
+  path.starts_with("/") and names is ["dev" | "sys", ..] and names is not ["dev", "shm", ..]
 }
 
 fn print_text(text: Str) {

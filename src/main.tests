@@ -179,6 +179,9 @@ test "the help shows --out" with scenarios {
   })
 }
 
+expect is_device_name(each("/dev/stdout", "//dev/fd/1", "/./dev/stderr", "/sys/x"))
+expect not is_device_name(each("dev/report", "/devon/report", "/home/dev/x", "/dev/shm/x", "/"))
+
 test "--out makes no folder" with scenarios {
   with_tool(() => {
     expect run_command("{save_table} absent/report.txt")

@@ -102,9 +102,10 @@ done
 expect_exit 3 save_report --out reports
 expect_text err "it's a folder"
 mkfifo pipe
-for name in pipe /dev/null; do
+for name in pipe /dev/null /dev/stdout //dev/fd/1; do
   expect_exit 3 save_report --out $name
   expect_text err "it's a pipe, a socket or a device"
+  test ! -s out
 done
 
 # A write that stops part of the way leaves the last report, and no other file.
