@@ -49,3 +49,9 @@
 - `--out` refuses, with 3, an existing file that it can't read, since that might be a model.
 - FILE is looked at last, so a wrong argument or a corrupt model is reported ahead of a FILE that
   can't be saved.
+- FILE is an ordinary file or a free name, in a folder that can be written. A folder, a pipe or a
+  device, /dev/stdout included, is refused with 3, and `--out -` with 2. A symbolic link is followed,
+  and stays a link.
+- If the disk fails just after the whole report has taken FILE's place, the exit code is 3, and FILE
+  may hold the new report.
+- Of several runs that create one FILE at the same moment, some may exit with 3, as busy.

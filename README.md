@@ -22,6 +22,7 @@ The table goes on with all the benches together, the rock above and below them, 
   80 and 80 to 100. A grade that equals a cut-off is in the band above it. Without `--bands`, there's
   one band.
 - `--csv` prints a row for each bench and band, and for the rock above and below, with no totals.
+- `--out FILE` saves the report to FILE, and prints nothing. See "Saving the table" below.
 
 **Lists take no thousands separators.** Commas separate the numbers, so `--benches 990,1,000` means
 990, 1 and 0. Write `990,1000`.
@@ -37,6 +38,17 @@ It exits with 1 for a corrupt model, 2 for a wrong argument or a file that can't
 can't write. If the reader of a pipe goes away, as with `| head`, it exits quietly with 141. It needs
 about four times the file's size in memory. The largest model, 406 million cells in 4 GiB, takes
 about 40 seconds.
+
+## Saving the table
+
+    $ out/quarry table beds.qbm --benches 6,15 --bands 80 --csv --out report.csv
+
+The file gets exactly what would have been printed. Only `--csv` chooses the format, whatever the
+file is called, and folders aren't created. An existing file is replaced without asking, in one step,
+so a mistyped elevation or a full disk leaves the last good report as it was.
+
+**A model is never replaced.** If the file starts with `QBM1`, as every model does, it's left alone
+and the exit code is 3, as for any file that can't be saved. A CSV of blocks has no such protection.
 
 ## Importing blocks
 
@@ -117,14 +129,19 @@ src/header_rules.stet and src/node_rules.stet restate them.
 - An exit code of 0 means that `table` has printed the report of all the named model's cells, with
   the options that were read, and nothing else, or that `sample` has saved its file, or that
   `import` has saved the named file's model and printed just its summary, or that help was asked for.
+  With `--out`, it means that `table` has saved that same report to the file, and printed nothing.
 - The command only fails for arguments that are refused or a file that can't be read, with 2, for a
-  corrupt model or blocks that are refused, with 1, or for a write that's reported to have failed,
-  with 3.
+  corrupt model or blocks that are refused, with 1, or for a write that's reported to have failed or
+  a file that `--out` won't replace, with 3.
 - No file or argument can make `table` crash or a sum overflow. Checking the file, adding it up and
   laying out the report always end.
 - Nor can any make `import` crash, leaving aside the writer, the check of its bytes and the stack's
   depth. Finding overlaps, choosing the grid and building the tree always end.
-- `table` writes no file. `sample` and `import` only write by a call that refuses an existing file.
+- `table` saves nothing but its whole report, and only where `--out` says. So a run whose arguments
+  or model are refused saves nothing.
+- Before `--out` replaces a file, it has found that the file doesn't start with `QBM1`, as every
+  sound model does. That supposes that no other program changes the file meanwhile.
+- `sample` and `import` only write by a call that refuses an existing file.
 
 ## What's only tested
 - Which fault is named when more than one would be true, such as a loop that also shares a node, and
@@ -135,6 +152,9 @@ src/header_rules.stet and src/node_rules.stet restate them.
   commas in tonnes, and joining the rows into a table or CSV. The one line that passes the table's
   sections on to be laid out is among these.
 - That a full disk or a closed output is reported as a failed write.
+- That `--out` leaves the old file or the whole report after a failed write, a kill or a power cut,
+  and keeps a model that another run makes at the same time. Also that it replaces ordinary files,
+  follows links, and refuses folders, pipes and devices.
 - The samples, and the code that writes them and imported models, including that it doesn't crash.
 - Reading `import`'s options, and a CSV's rows, columns and digits into blocks, with air, missing
   grades and which rows are refused.
