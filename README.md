@@ -92,65 +92,68 @@ src/header_rules.stet and src/node_rules.stet restate them.
 **Reading a model**
 - A file that can be read is accepted if it's sound, and only then. So in an accepted file every link
   leads to the start of a node, no two lead to the same one, and none is part of a loop.
-- Any other file prints no table, and exits with 1. The fault that's found is one that the file has,
-  at the position that's found.
-- If the header is sound and any link is out of range, shares a node or is part of a loop, the fault
-  that's found is a link's, whether or not the root leads to it.
+- Any other file prints no table, and exits with 1. The file really has the fault that's found, at
+  that position.
+- If the header is sound and any link is out of range, shares a node or is part of a loop, a link is
+  blamed, even if the root doesn't lead to it.
 - The cube's base and size are the header's. Each leaf becomes exactly one cell, with the file's
   density and grade, and the size and elevation that its path from the root gives it. The cells'
   volumes add up to the whole cube's.
 
 **Adding up**
-- A list of elevations or cut-offs that's accepted gives just the numbers in it, in order, leaving
-  out cut-offs of 0 and 100. A list is only refused for a word that isn't an elevation or a
-  percentage, for a number that's given twice, or for having fewer than two elevations.
-- For each band, the tally of a bench, or of the rock above or below them, is exactly the mass and
-  mineral of that band's cells between its elevations. The tally's masses add up to the cells' mass.
-- Each of the table's sections and totals is the exact sum of its part of the tally. Before rounding,
-  the benches' masses add up to "All benches". That and the rock above and below add up to "Whole
-  model", which is the tally's mass.
-- The table's rows show those sums, and the CSV has a row for each of the tally's entries. Tonnes are
-  to the nearest kilogram, and a grade is mineral over mass to the nearest part per million, both
-  with halves going up.
+- An accepted list of elevations or cut-offs gives just the numbers in it, sorted, leaving out
+  cut-offs of 0 and 100. A list is only refused for a word that isn't an elevation or a percentage, a
+  number that's given twice, or fewer than two elevations. That a mistyped or repeated number is
+  refused, and not skipped, is only tested.
+- For each bench and band, the mass and mineral are exactly those of that band's rock between the
+  bench's elevations. So are those above and below the benches. No rock is lost or counted twice.
+- Every total is an exact sum. Before rounding, the benches' masses add up to "All benches". That and
+  the rock above and below add up to "Whole model", which is the mass of all the cells.
+- The table's rows show those figures. The CSV has one row for each band of each bench, and of the
+  rock above and below. Tonnes are to the nearest kilogram, and a grade is mineral over mass, to four
+  places of a percent, both with halves going up.
 
 **Importing**
-- A number, or a centre plus or minus half a size, is rounded from all its places to the nearest
-  unit, with halves going to the higher number.
-- Once the blocks are read, they're refused for overlapping if two of them share some space, and only
-  then. The lines that are found are those of two such blocks.
+
+Reading the CSV and writing the model's bytes are only tested. So is accepting every good CSV.
+- A number, or a centre plus or minus half a size, is rounded only once, from all its digits, with
+  halves going to the higher number.
+- Blocks are refused for overlapping if two of them share some space, and only then. The lines that
+  are found are those of two such blocks.
 - The cube holds every block, and its corner is at their westmost, southmost and lowest faces. The
   grid is the largest that every face is on, and fewer levels wouldn't hold them.
-- At every point of the cube, the tree that's given to the writer has the density and grade of the
-  block that's there, or air if there's none. Writing that tree as bytes is only tested.
-- That `table` accepts those bytes is checked on every import, by reading them before they're saved.
+- At every point of the cube, the octree has the density and grade of the block that's there, or air
+  if there's none.
+- That `table` accepts the model is checked on every import, by reading it before it's saved.
 - If the options or the blocks are refused, nothing is saved, and no summary is printed.
 
 **The command**
-- An exit code of 0 means that `table` has printed the report of all the named model's cells, with
-  the options that were read, and nothing else, or that `sample` has saved its file, or that
-  `import` has saved the named file's model and printed just its summary, or that help was asked for.
-  With `--out`, it means that `table` has saved that same report to the file, and printed nothing.
-- The command only fails for arguments that are refused or a file that can't be read, with 2, for a
-  corrupt model or blocks that are refused, with 1, or for a write that's reported to have failed or
-  a file that `--out` won't replace, with 3.
+- An exit code of 0 means that help was asked for, or that the job was done:
+  - `table` printed the report of the whole model, and nothing else. With `--out`, it saved that same
+    report to the file, and printed nothing.
+  - `sample` saved its file.
+  - `import` saved the model, and printed just its summary.
+- The command only fails with:
+  - 1, for a corrupt model or blocks that are refused;
+  - 2, for arguments that are refused or a file that can't be read;
+  - 3, for a write that's reported to have failed or a file that `--out` won't replace.
 - No file or argument can make `table` crash or a sum overflow. Checking the file, adding it up and
   laying out the report always end.
-- Nor can any make `import` crash, leaving aside the writer, the check of its bytes and the stack's
-  depth. Finding overlaps, choosing the grid and building the tree always end.
+- Nor can any make `import` crash, except perhaps by running out of stack, or while it writes and
+  checks the model's bytes. Finding overlaps, choosing the grid and building the octree always end.
 - `table` saves nothing but its whole report, and only where `--out` says. So a run whose arguments
   or model are refused saves nothing.
-- Before `--out` replaces a file, it has found that the file doesn't start with `QBM1`, as every
-  sound model does. That supposes that no other program changes the file meanwhile.
+- Every sound model starts with `QBM1`, and `--out` never replaces a file that does, unless another
+  program changes the file after it's been looked at.
 - `sample` and `import` only write by a call that refuses an existing file.
 
 ## What's only tested
 - Which fault is named when more than one would be true, such as a loop that also shares a node, and
   the message that gives its reason and position.
-- The options' names, the text of the help, the numbers' units, splitting a list at its commas, and
-  which command lines are refused before their lists are read.
-- The last steps from the rows to the text: the headings, the names of the benches and bands, the
-  commas in tonnes, and joining the rows into a table or CSV. The one line that passes the table's
-  sections on to be laid out is among these.
+- The options' names, the text of the help, the numbers' units, and which command lines are refused.
+- Splitting `--benches` and `--bands` at their commas, and passing the lists on to the sums.
+- Turning the figures into a report: passing the table's sums to its rows, the headings, the names of
+  the benches and bands, the commas in tonnes, and joining the rows into a table or CSV.
 - That a full disk or a closed output is reported as a failed write.
 - That `--out` leaves the old file or the whole report after a failed write, a kill or a power cut,
   and keeps a model that another run makes at the same time. Also that it replaces ordinary files,
@@ -158,7 +161,8 @@ src/header_rules.stet and src/node_rules.stet restate them.
 - The samples, and the code that writes them and imported models, including that it doesn't crash.
 - Reading `import`'s options, and a CSV's rows, columns and digits into blocks, with air, missing
   grades and which rows are refused.
-- That an import has the fewest cells, which models are refused as too large, and the summary's text.
+- That an import has the fewest cells, which models are refused as too large, and the summary's
+  figures and wording.
 - From end to end, that an imported model's table is the one that its blocks give.
 
 Speed and memory were measured by hand. test/import_large.py only checks that a million blocks, and
