@@ -13,6 +13,9 @@
 - **Files.** `--out` with odd and long names, links that dangle or loop, and other routes to a model
   or to standard output. 480 runs, eight at a time, and 300 that were sent a signal, always left a
   whole report. Models were also piped in, and replaced while they were being read.
+- **Refusals.** `--out` with no value, an empty one, `--csv` as its value or a trailing `/` was
+  refused, and made no file. A mistyped elevation, and a write that a limit on file size cut short,
+  each left the old report as it was.
 
 ### For the owner to decide
 None of these is counted as a bug, since each is valid input or a known gap. The worst is first.
