@@ -45,3 +45,48 @@ None of these is counted as a bug, since each is valid input or a known gap. The
 Two gaps that the owner has already accepted still give an unintended table with no warning. Swapping
 the first and last links of `beds`' root turns the bench from 0 to 10 m from 10,000 t into 9,500 t.
 And `--benches 990,1,000` gives benches from 0 to 1 m and from 1 to 990 m.
+
+## 2027-01-06, a second review, at 2e3074b
+**No bug found.** This one looked where the first didn't, on the built and the released program.
+
+- **Models that `import` wouldn't write.** 12,000 had shuffled nodes, up to 29 levels, the format's
+  extreme values, and up to five flipped bits or moved links. A separate reader agreed on which were
+  sound, and those 5,522 gave exact figures. Each link that a refusal named held the offset it gave.
+- **Line numbers.** 12,000 CSVs mixed LF and CRLF, blank lines, notes of several lines and control
+  characters. About half had one bad row, and each was refused with the right lines and column.
+- **Sizes.** Exactly 50,000,000 cells are accepted, and 50,000,007 refused. Ten million blocks took
+  25 s and 2.8 GB, and a million with 100 ignored columns 7 s and 2.1 GB. A million columns cut to a
+  hillside, or blocks sized in feet, took under 4 s. 5,000 elevations by 1,000 bands took 13 s.
+- **A failing disk.** In 1,125 runs of `import` and `--out`, each file operation in turn was made to
+  fail, or the run was killed there. The file was always as it had been or whole, exit code 0 always
+  meant whole, and no model was replaced. After a kill, the next run cleared the temporary file.
+- **Files.** Read-only and write-only files and folders, a locked FILE, a link followed by `..`,
+  names that aren't UTF-8, slow pipes and closed streams. FILE keeps its owner and mode. Of eight
+  imports to one MODEL at once, just one succeeded, and its blocks were saved, in all 100 rounds.
+- **Arguments.** Options before and between the files, `--`, a file called `help`, an option in
+  place of a value, `0,-0`, and the largest elevations.
+
+### For the owner to decide
+These add to the first review's list, and none is counted as a bug. The worst is first.
+
+1. **One ditto mark can lose many blocks.** This widens gap 2 above. A later note that ends in an
+   inch mark closes the quoted field, and every row up to there is lost. This exits with 0, and
+   prints 1 block and 2,500 t, where its author meant 3 and 7,500 t.
+
+       x,y,z,dx,dy,dz,density,grade,rock
+       5,5,5,10,10,10,2.5,90,"
+       15,5,5,10,10,10,2.5,90,marl
+       25,5,5,10,10,10,2.5,90,core 6"
+
+2. **Should one column serve as two coordinates?** NOTES.md allows it for any names. So half of a
+   swap, `--columns z=y` without `y=z`, uses the file's `y` twice and ignores its `z`. The row
+   `5,105,5,10,10,10,2.5,90` is then imported at elevations 100 to 110, with no warning.
+3. **Should README.md warn about decimal commas too?** `--bands 82,5` gives cut-offs of 5% and 82%,
+   and not 82.5%. Only the bands' names show it.
+4. **Should a tiny import be refused as too large?** The one block `5,5,2.5005,10,10,5.001,2.5,90`
+   needs over 50 million cells. So does a 10 m block in thirds of 3.333333 m, each of its own grade.
+   That follows the grid's rule, but it shuts out such sub-blocks, with no stray block to mend.
+5. **May a failed `import` leave its model?** If the disk fails just after MODEL gets its name, the
+   exit code is 3 and the whole model stays. NOTES.md says that only of `--out`.
+6. **Should a row of just commas count as an empty line?** Spreadsheets can export `,,,,,,,` after
+   the last block. It's refused with 1, naming its line.
