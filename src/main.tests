@@ -388,3 +388,34 @@ test "of two imports to one name at once, just one is written" with scenarios {
   command = "import blocks.csv pit.qbm --missing-grade"
   with_blocks("0,0,0,1,1,1,2,", () => scenarios.check_concurrent("{command} 1", "{command} 2"))
 }
+
+test "a ditto mark that swallows rows is refused, and leaves no model" with scenarios {
+  (line, text) = each(
+    (
+      2,
+      """
+        x,y,z,dx,dy,dz,density,grade,rock
+        5,5,5,10,10,10,2.5,90,"
+        15,5,5,10,10,10,2.5,90,marl
+        25,5,5,10,10,10,2.5,90,core 6"
+
+        """,
+    ),
+    (
+      3,
+      """
+        rock,x,y,z,dx,dy,dz,density,grade
+        marl,5,5,5,10,10,10,2.5,90
+        ",15,5,5,10,10,10,2.5,80
+        ",25,5,5,10,10,10,2.5,70
+
+        """,
+    ),
+  )
+  with_tool(() => {
+    write_file("pit.csv", text)
+    expect run_command("import pit.csv pit.qbm")
+      == refusal(1, "pit.csv: line {line}: a quote may have swallowed rows")
+    expect read_file("pit.qbm") is none
+  })
+}
