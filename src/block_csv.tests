@@ -1,3 +1,5 @@
+import random
+
 const first_row = "x,y,z,dx,dy,dz,density,grade\n"
 
 fn refusal(text: Str, renamed: Str? = none) -> Text {
@@ -62,6 +64,53 @@ test "a bad row is refused with its line and column" {
     ),
   )
   expect refusal("{first_row}\n{row}\n") == "3: {message}"
+}
+
+const sound_notes = ["", "marl", `core 6"`, `""`, `"marl, grey"`, "\"wet\nclay\""]
+const opening_quotes = [`"`, ` " `, `"`, `"marl`]
+
+// Returns a file with a block on each row, a metre apart, and whether any note opens a stray quote.
+fn file_with_notes(edit rng: random.Rng, block_count: Size) -> (Text, Bool) {
+  var headings = Column.all.map(column => copy column.name), has_stray_quote = false
+  for _ in 0..=rng.below(4) {
+    places = [0, rng.below(headings.size), headings.size]
+    headings.insert(places[rng.below(3)], "note")
+  }
+
+  line_end = if rng.below(2) == 0 { "\n" } else { "\r\n" }
+  var text = "{headings.join(",")}{line_end}"
+  for row in 0..block_count {
+    var fields = List<Text>()
+    for heading in headings {
+      if heading != "note" {
+        fields.push(if heading == "x" { "{row}.5" } else { "1" })
+      } else if rng.below(2) == 0 {
+        fields.push(sound_notes[rng.below(sound_notes.size)])
+      } else {
+        fields.push(opening_quotes[rng.below(opening_quotes.size)])
+        has_stray_quote = true
+      }
+    }
+
+    text.add("{fields.join(",")}{line_end}")
+  }
+
+  (text, has_stray_quote)
+}
+
+test "whatever quotes its notes have, a file gives every block or is refused" (seed: u64) {
+  var rng = random.new(seed)
+  for _ in 0..200 {
+    block_count = 2 + rng.below(2)
+    (text, has_stray_quote) = file_with_notes(edit rng, block_count)
+    list = read_blocks(text, ReadOptions.parse(none, none)) catch _ {
+      expect has_stray_quote
+      continue
+    }
+
+    expect list.blocks.map(each => Int(each.region.x.low))
+      == List.filled_by(block_count, row => 1000 * row)
+  }
 }
 
 test "a needed column has to be there just once" {
