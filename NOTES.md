@@ -20,6 +20,7 @@
 9. After `table --out FILE` exits with 0, FILE holds the whole report and nothing else.
 10. A run that's refused, or that can't write the whole report, leaves FILE as it was, or absent if
     it was absent.
+11. A stray quote never makes a block vanish from an import that succeeds.
 
 ## Other rules
 - A table's figures are rounded only when they're printed, with halves going up: tonnes to the
@@ -41,6 +42,7 @@
 - In BLOCKS, spaces around a quoted value are dropped too, inside or outside the quotes. An ignored
   column may be repeated, and may hold text that isn't UTF-8, or a quote, as in `6" core`. A quoted
   field that isn't closed or has text after it, and a CR with no LF, are refused with 1.
+- Inside quotes, a CR with no LF counts as a line break when judging whether rows were swallowed.
 - Both sides of `=` in `--columns` may be in any letter case. One column may serve several names, as
   in `dx=size,dy=size`.
 - `import` judges a density or a grade after rounding it. A grade of 100.00004 is 100, one of

@@ -40,9 +40,11 @@ pub fn read_blocks(bytes: [u8], options: ReadOptions) -> BlockList {
   var reader = csv.reader(text, ','), list = BlockList {}
   if not next_row(edit reader) { return list }
 
+  check_quotes(reader.row, reader.line, reader.row.size)
   header = read_header(reader.row, reader.line, options.headings)
   while next_row(edit reader) {
     line = reader.line
+    check_quotes(reader.row, line, header.field_count)
     if reader.row.size != header.field_count {
       message = "expected {header.field_count} fields, but found {reader.row.size}"
       fail BadLine { line, message }
@@ -67,6 +69,18 @@ fn next_row(edit reader: csv.Reader) -> Bool {
     if not is_spaces { return true }
   }
 }
+
+// A stray quote, such as a ditto mark, opens a field that runs on to the next quote. If the row
+// still has the right number of fields, a whole row's commas have gone inside the quotes.
+fn check_quotes(fields: [Text], line: Size, column_count: Size) {
+  for field in fields {
+    if has_line_break(field) and field.count(",") >= column_count - 1 {
+      fail BadLine { line, message: "a quote may have swallowed rows" }
+    }
+  }
+}
+
+fn has_line_break(field: Str) -> Bool { field.has('\n') or field.has('\r') }
 
 fn read_header(fields: [Text], line: Size, headings: Headings) -> Header {
   var positions: [Size; 8] = [0; 8]

@@ -66,6 +66,29 @@ test "a bad row is refused with its line and column" {
   expect refusal("{first_row}\n{row}\n") == "3: {message}"
 }
 
+const with_rock = "x,y,z,dx,dy,dz,density,grade,rock"
+const numbers = "0,0,0,1,1,1,2,5"
+const swallowed = "a quote may have swallowed rows"
+
+test "a note is refused only for a line break with as many commas as the header's" {
+  (header, row) = each((with_rock, "{numbers},"), ("{with_rock},age,hole", "{numbers},,,"))
+  line_break = each("\n", "\r\n", "\r")
+  commas = ",".repeat(header.count(","))
+  expect refusal("{header}\n\n{row}\"{commas}{line_break}\"\n") == "3: {swallowed}"
+  expect refusal("{header}\n\n{row}\"{commas[1..]}{line_break}\"\n") == "accepted"
+  expect refusal("{header}\n\n{row}\"{commas}{commas}\"\n") == "accepted"
+}
+
+test "a heading may not swallow rows either" {
+  expect refusal("\n{first_row.trim()},\"\n{numbers},\"\n{numbers},marl\n") == "2: {swallowed}"
+  expect refusal("\"{with_rock}\n{numbers},core 6\"\n") == "1: {swallowed}"
+  expect refusal("{first_row.trim()},\"rock,\nif known\"\n{numbers},marl\n") == "accepted"
+}
+
+test "a quote that swallows rows is blamed, and not the wrong count of fields that it leaves" {
+  expect refusal("{with_rock},age\n{numbers},\",old\n{numbers},marl,\"\n") == "2: {swallowed}"
+}
+
 const sound_notes = ["", "marl", `core 6"`, `""`, `"marl, grey"`, "\"wet\nclay\""]
 const opening_quotes = [`"`, ` " `, `"`, `"marl`]
 
