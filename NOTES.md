@@ -1,6 +1,10 @@
 # Notes
 
 ## Open questions
+- Should a note be refused if one of its lines looks like a block with too few fields? Under a
+  header of ten columns, `…,90,marl,"` and then `15,5,5,10,10,10,2.5,90,6"`, which is a field short,
+  make a note of two lines and eight commas. Nothing tells that from a real note, and those stay
+  accepted. So rule 11 only covers rows that have as many fields as the header, as it's read.
 - Should `--out` replace a model? The ticket replaces any FILE without asking, but rule 6 says that
   models are never overwritten. Here rule 6 wins: if FILE is MODEL or any other model, it's left
   alone, and the exit code is 3. A model is any file that starts with `QBM1`, even a corrupt one.
@@ -42,6 +46,8 @@
 - In BLOCKS, spaces around a quoted value are dropped too, inside or outside the quotes. An ignored
   column may be repeated, and may hold text that isn't UTF-8, or a quote, as in `6" core`. A quoted
   field that isn't closed or has text after it, and a CR with no LF, are refused with 1.
+- Rule 11 outranks "other notes stay accepted": a row whose lines could be read as two blocks is
+  refused, even if no one field has a row's worth of commas. So is a header that could hold a block.
 - Inside quotes, a CR with no LF counts as a line break when judging whether rows were swallowed.
 - Both sides of `=` in `--columns` may be in any letter case. One column may serve several names, as
   in `dx=size,dy=size`.

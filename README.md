@@ -79,7 +79,8 @@ space with no block. Blocks may touch, but not overlap.
 **A stray quote is refused if it may have swallowed rows.** A ditto mark (`"`) opens a quoted field,
 which runs on to the next ditto or inch mark. So a field, or a heading, may not hold both a line
 break and as many commas as separate the header's columns. That also refuses a long note of several
-lines with that many commas: take out some of them, or its line breaks.
+lines with that many commas: take out some of them, or its line breaks. Nor may several quoted fields
+join lines that could each be a block. A swallowed row with too few fields may pass for a note.
 
 The grid is the largest length that divides every face's distance from the blocks' lowest south-west
 corner. So one stray block can make it tiny, and a model of over 50 million cells is refused.

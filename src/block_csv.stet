@@ -5,6 +5,7 @@ import ./columns { BadOption, Column, Headings }
 import ./numeral { Numeral }
 import ./plan { Percent }
 import ./rock { Grade, Rock, air }
+import ./stray_quotes
 
 // This keeps a face in millimetres, and the distance between two, inside an Int.
 const metres_limit = 1_000_000_000_000_000
@@ -40,11 +41,18 @@ pub fn read_blocks(bytes: [u8], options: ReadOptions) -> BlockList {
   var reader = csv.reader(text, ','), list = BlockList {}
   if not next_row(edit reader) { return list }
 
-  check_quotes(reader.row, reader.line, reader.row.size)
+  if stray_quotes.has_swallowed_row(reader.row, reader.row.size) { fail quote_refusal(reader.line) }
   header = read_header(reader.row, reader.line, options.headings)
+  columns = List.filled_by(header.field_count, at => header.column_at(at))
+  if stray_quotes.hides_block(reader.row, columns, 0) { fail quote_refusal(reader.line) }
+
   while next_row(edit reader) {
     line = reader.line
-    check_quotes(reader.row, line, header.field_count)
+    if stray_quotes.has_swallowed_row(reader.row, header.field_count)
+        or stray_quotes.hides_block(reader.row, columns, 1) {
+      fail quote_refusal(line)
+    }
+
     if reader.row.size != header.field_count {
       message = "expected {header.field_count} fields, but found {reader.row.size}"
       fail BadLine { line, message }
@@ -70,17 +78,9 @@ fn next_row(edit reader: csv.Reader) -> Bool {
   }
 }
 
-// A stray quote, such as a ditto mark, opens a field that runs on to the next quote. If the row
-// still has the right number of fields, a whole row's commas have gone inside the quotes.
-fn check_quotes(fields: [Text], line: Size, column_count: Size) {
-  for field in fields {
-    if has_line_break(field) and field.count(",") >= column_count - 1 {
-      fail BadLine { line, message: "a quote may have swallowed rows" }
-    }
-  }
+fn quote_refusal(line: Size) -> BadLine {
+  BadLine { line, message: "a quote may have swallowed rows" }
 }
-
-fn has_line_break(field: Str) -> Bool { field.has('\n') or field.has('\r') }
 
 fn read_header(fields: [Text], line: Size, headings: Headings) -> Header {
   var positions: [Size; 8] = [0; 8]
@@ -96,6 +96,9 @@ fn read_header(fields: [Text], line: Size, headings: Headings) -> Header {
 
   Header { field_count: fields.size, positions }
 }
+
+// Returns none for a column that's ignored.
+fn Header.column_at(self, at: Size) -> Column? { Column.all[try @positions.find(at)] }
 
 fn Row.span(self, centre_column: Column, size_column: Column) -> Span {
   centre = @metres(centre_column)

@@ -89,6 +89,36 @@ test "a quote that swallows rows is blamed, and not the wrong count of fields th
   expect refusal("{with_rock},age\n{numbers},\",old\n{numbers},marl,\"\n") == "2: {swallowed}"
 }
 
+test "several stray quotes can't hide a block by sharing out its commas" {
+  header = "{with_rock},age,hole"
+  (line, text) = each(
+    (2, "{header}\n{numbers},marl,\",7\n{numbers},\",\",\"\n"),
+    (2, "{header}\n{numbers},\"wet,\nclay\",\",7\n{numbers},\",\"old,6\"\n"),
+    (2, "rock,age,{first_row.trim()},hole,by\nmarl,old,{numbers},\",Al\n\",\",{numbers},7,\"\n"),
+    (1, "{with_rock},\",hole\n{numbers},\",\",\"\n{numbers},marl,old,7\n"),
+  )
+  expect refusal(text) == "{line}: {swallowed}"
+}
+
+test "sound notes are accepted, however many commas they have between them" {
+  notes = [
+    "\"holes 1,2,3,4,\n5,6,7,8\"",
+    "\"1,2,3,4,5,6,7,8,9,10,11,12\"",
+    "\"1,2,3,4,5,\n6,7,8,9\"",
+    "\",,,,,,,,,\"",
+    "\"wet\nclay\"",
+  ]
+  first = notes[each(0..notes.size)]
+  second = notes[each(0..notes.size)]
+  needed = first_row.trim()
+  text = each(
+    "{needed},a,b\n{numbers},{first},{second}\n",
+    "a,{needed},b\n{first},{numbers},{second}\n",
+    "a,b,{needed}\n{first},{second},{numbers}\n",
+  )
+  expect refusal(text) == "accepted"
+}
+
 const sound_notes = ["", "marl", `core 6"`, `""`, `"marl, grey"`, "\"wet\nclay\""]
 const opening_quotes = [`"`, ` " `, `"`, `"marl`]
 
