@@ -419,3 +419,16 @@ test "a ditto mark that swallows rows is refused, and leaves no model" with scen
     expect read_file("pit.qbm") is none
   })
 }
+
+test "--out leaves the blocks alone, and a model whose first byte is damaged" with scenarios {
+  name = each("blocks.csv", "damaged.qbm")
+  with_blocks("5,5,5,10,10,10,2.5,90\n", () => {
+    expect run_command("import blocks.csv pit.qbm").exit_code == 0
+    model = scenarios.read_file_bytes("pit.qbm") else panic("it's just been imported")
+    write_file("damaged.qbm", concat(["X".bytes, model[1..]]))
+    earlier = scenarios.read_file_bytes(name)
+    expect run_command("table pit.qbm --benches 0,10 --csv --out {name}")
+      == refusal(3, "{name}: it isn't empty or an earlier report, so it's left alone")
+    expect scenarios.read_file_bytes(name) == earlier
+  })
+}
