@@ -244,6 +244,13 @@ fn main() -> u8 {
       and last holds_model(path) returned false
   }
 
+  // Whatever is replaced was empty or an earlier report, unless it has changed since it was read.
+  claim before io.save(path, _, _) {
+    io.stat(path) returned none or every contents: List<u8> {
+      if io.holds(path.display(), contents) { is_empty_or_report(contents) }
+    }
+  }
+
   claim every cli.read<Command>(_, _, _, _, _) failed e { e.reason is :help or result == 2 }
   claim if Plan.parse failed _ or ReadOptions.parse failed _ or io.read failed _ { result == 2 }
 
@@ -327,6 +334,12 @@ spec fn report_of(cells: List<Cell>, options: TableOptions) -> Text? {
 spec fn has_saved(file: cli.File, text: Str) -> Bool {
   (any io.save_new(path, bytes, _) returned _ { path == file.path() and bytes == text.bytes })
     or any io.save(path, bytes, _) returned _ { path == file.path() and bytes == text.bytes }
+}
+
+spec fn is_empty_or_report(contents: [u8]) -> Bool {
+  contents.is_empty()
+    or contents.starts_with("Bench (m)")
+    or contents.starts_with("zone,floor_m,top_m,")
 }
 
 // A report's `save_new` doesn't count, since that goes on to replace the file.
