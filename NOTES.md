@@ -5,9 +5,6 @@
   header of ten columns, `…,90,marl,"` and then `15,5,5,10,10,10,2.5,90,6"`, which is a field short,
   make a note of two lines and eight commas. Nothing tells that from a real note, and those stay
   accepted. So rule 11 only covers rows that have as many fields as the header, as it's read.
-- Should `--out` replace a model? The ticket replaces any FILE without asking, but rule 6 says that
-  models are never overwritten. Here rule 6 wins: if FILE is MODEL or any other model, it's left
-  alone, and the exit code is 3. A model is any file that starts with `QBM1`, even a corrupt one.
 
 ## Rules that must always hold
 1. All the rock is counted exactly once: the table's parts, with the rock above and below the
@@ -25,6 +22,8 @@
 10. A run that's refused, or that can't write the whole report, leaves FILE as it was, or absent if
     it was absent.
 11. A stray quote never makes a block vanish from an import that succeeds.
+12. `--out` never replaces anything but an empty file or an earlier report, unless another program
+    changes that file during the run.
 
 ## Other rules
 - A table's figures are rounded only when they're printed, with halves going up: tonnes to the
@@ -54,7 +53,7 @@
 - `import` judges a density or a grade after rounding it. A grade of 100.00004 is 100, one of
   -0.00005 is 0 and not missing, and a density of -0.0005 is air.
 - If only `import`'s summary can't be printed, the saved model stays, and the exit code is 3.
-- `--out` refuses, with 3, an existing file that it can't read, since that might be a model.
+- `--out` refuses, with 3, an existing file that it can't read, since that might not be a report.
 - FILE is looked at last, so a wrong argument or a corrupt model is reported ahead of a FILE that
   can't be saved.
 - FILE is an ordinary file or a free name, in a folder that can be written. A folder, a pipe or a

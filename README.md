@@ -44,11 +44,13 @@ about 40 seconds.
     $ out/quarry table beds.qbm --benches 6,15 --bands 80 --csv --out report.csv
 
 The file gets exactly what would have been printed. Only `--csv` chooses the format, whatever the
-file is called, and folders aren't created. An existing file is replaced without asking, in one step,
-so a mistyped elevation or a full disk leaves the last good report as it was.
+file is called, and folders aren't created. An earlier report is replaced without asking, in one
+step, so a mistyped elevation or a full disk leaves the last good report as it was.
 
-**A model is never replaced.** If the file starts with `QBM1`, as every model does, it's left alone
-and the exit code is 3, as for any file that can't be saved. A CSV of blocks has no such protection.
+**Only an empty file or an earlier report is replaced.** A report is a file that starts with exactly
+`Bench (m)` or `zone,floor_m,top_m,`, and either format may replace the other. Any other file, such
+as a model or a CSV of blocks, is left alone, and the exit code is 3. A report that a spreadsheet has
+saved again may start differently, and then has to be deleted by hand.
 
 ## Importing blocks
 
@@ -149,8 +151,8 @@ Reading the CSV and writing the model's bytes are only tested. So is accepting e
   checks the model's bytes. Finding overlaps, choosing the grid and building the octree always end.
 - `table` saves nothing but its whole report, and only where `--out` says. So a run whose arguments
   or model are refused saves nothing.
-- Every sound model starts with `QBM1`, and `--out` never replaces a file that does, unless another
-  program changes the file after it's been looked at.
+- `--out` only replaces a file that's empty or starts as a report does, unless another program
+  changes the file after it's been looked at. No sound model is such a file.
 - `sample` and `import` only write by a call that refuses an existing file.
 
 ## What's only tested
@@ -162,7 +164,7 @@ Reading the CSV and writing the model's bytes are only tested. So is accepting e
   the benches and bands, the commas in tonnes, and joining the rows into a table or CSV.
 - That a full disk or a closed output is reported as a failed write.
 - That `--out` leaves the old file or the whole report after a failed write, a kill or a power cut,
-  and keeps a model that another run makes at the same time. Also that it replaces ordinary files,
+  and keeps a model that another run makes at the same time. Also that it replaces its own reports,
   follows links, and refuses folders, pipes and devices.
 - The samples, and the code that writes them and imported models, including that it doesn't crash.
 - Reading `import`'s options, and a CSV's rows, columns and digits into blocks, with air, missing

@@ -26,7 +26,7 @@ data TableOptions {
   benches: Text,          // the elevations between benches, in metres, as in 100,110,120
   bands: Text = "0,100",  // the cut-off grades between bands, in percent, as in 50,85
   csv: Bool,              // print CSV, with no totals
-  out: cli.File?,         // save the report to this file, replacing it unless it's a model
+  out: cli.File?,         // save the report to this file, which may be empty or an earlier report
 }
 
 data ImportOptions {
@@ -99,50 +99,54 @@ fn write_table(model: cli.File, options: TableOptions) {
 fn save_report(file: cli.File, text: Str) {
   claim succeeds or fails Failure { exit_code: 3, .. }
 
-  // It succeeds just when the report was saved, and only a model or a file's error stops that.
+  // It succeeds just when the report was saved, and only another file or an error stops that.
   claim succeeds == has_saved(file, text)
   claim succeeds
-    or holds_model returned true
-    or holds_model failed _
+    or may_replace returned false
+    or may_replace failed _
     or io.save failed _
     or any io.save_new(_, _, _) failed e { e.reason is not :exists }
 
   // Taking a free name in one step keeps a model that another run makes meanwhile.
   {
     io.save_new(file.path(), text) catch io.Error { reason: :exists, .. } {
-      replace_unless_model(file, text)
+      replace_report(file, text)
     }
   } catch io.Error(e) {
     fail Failure { exit_code: exit_write_failed, message: "{e}" }
   }
 }
 
-fn replace_unless_model(file: cli.File, text: Str) {
-  if holds_model(file.path()) {
-    message = "{file.text()}: it's a model, and models are never replaced"
+fn replace_report(file: cli.File, text: Str) {
+  if not may_replace(file.path()) {
+    message = "{file.text()}: it isn't empty or an earlier report, so it's left alone"
     fail Failure { exit_code: exit_write_failed, message }
   }
 
   io.save(file.path(), text)
 }
 
-// A corrupt model counts too, since it may yet be mended. This fails for anything but an ordinary
-// file or a free name: a pipe or a device can't be looked into safely, or replaced whole.
-fn holds_model(path: Path) -> Bool {
+// This fails for anything but an ordinary file or a free name: a pipe or a device can't be looked
+// into safely, or replaced whole.
+fn may_replace(path: Path) -> Bool {
   claim never uses files except [files.read]
 
-  // Unless the name is free, the file's first bytes decide, and no sound model is missed.
+  // Unless the name is free, the file's first bytes decide, and no sound model passes.
   claim every contents: List<u8> {
     if succeeds and io.holds(path.display(), contents) and not io.stat(path) returned none {
-      result == contents.starts_with("QBM1") and (result or not header_rules.is_sound(contents))
+      result == is_empty_or_report(contents) and not (result and header_rules.is_sound(contents))
     }
   }
 
-  stat = io.stat(path) else return false
+  stat = io.stat(path) else return true
   if stat.kind is :folder { fail io.error(path, :is_folder) }
   if stat.kind is not :file or is_device_name(path.display()) { fail io.error(path, :not_file) }
 
-  io.open(path).read_exact(0, layout.magic.size) is some(start) and start == layout.magic.bytes
+  var start = List.filled(max(report.table_start.size, report.csv_start.size), u8(0))
+  size = io.open(path).read_at(0, edit start)
+  size == 0
+    or start[..size].starts_with(report.table_start)
+    or start[..size].starts_with(report.csv_start)
 }
 
 // `io.save` writes straight to these names, even if one leads to an ordinary file, as /dev/stdout
@@ -238,10 +242,10 @@ fn main() -> u8 {
     }
   }
 
-  // Nothing else replaces a file, and that file has just been found not to be a model.
+  // Nothing else replaces a file, and that file has just been looked at.
   claim before io.save(path, bytes, _) {
     (any cli.read<Command>(_, _, _, _, _) returned command { asks_to_save(command, path, bytes) })
-      and last holds_model(path) returned false
+      and last may_replace(path) returned true
   }
 
   // Whatever is replaced was empty or an earlier report, unless it has changed since it was read.

@@ -116,11 +116,14 @@ test "of two samples saved to one name at once, just one is written" with scenar
 }
 
 const save_table = "table beds.qbm --benches 6,15 --out"
+const not_a_report = "it isn't empty or an earlier report, so it's left alone"
+const last_report = "Bench (m) of the last good report"
 
-test "--out saves just what would be printed, whatever was there" with scenarios {
+test "--out saves just what would be printed, to a free name, an empty file or a report"
+    with scenarios {
   command = "table beds.qbm --benches 6,15 {each("--bands 80", "--csv")}"
   name = each("report.txt", "report.csv", "report.qbm")
-  earlier: Text? = each(none, "", "QBM", "a longer report\n".repeat(1000))
+  earlier: Text? = each(none, "", "Bench (m)", "zone,floor_m,top_m,", last_report.repeat(1000))
   with_tool(() => {
     if earlier is some(text) { write_file(name, text) }
     expect run_command("{command} --out {name}") == CommandResult {}
@@ -131,6 +134,7 @@ test "--out saves just what would be printed, whatever was there" with scenarios
 test "a rerun replaces the report, and another command finds the new one" with scenarios {
   columns = "x=zone,y=floor_m,z=top_m,dx=band_from_pct,dy=band_to_pct,dz=tonnes,density=tonnes"
   with_tool(() => {
+    expect run_command("{save_table} report.txt --csv") == CommandResult {}
     expect run_command("{save_table} report.txt --bands 80") == CommandResult {}
     expect run_command("{save_table} report.txt --csv") == CommandResult {}
     outcome = run_command("import report.txt pit.qbm --columns {columns},grade=grade_pct")
@@ -149,7 +153,7 @@ test "--out changes no refusal, and a refusal leaves the file as it was" with sc
   name = each("new.txt", "old.txt", "absent/report.txt", "beds.qbm")
   with_tool(() => {
     expect run_command("sample looped bad.qbm") == CommandResult {}
-    write_file("old.txt", "the last good report")
+    write_file("old.txt", last_report)
     earlier = scenarios.read_file_bytes(name)
     outcome = run_command("table {arguments} --out {name}")
     expect outcome.exit_code == exit_code and outcome.stdout == "" and outcome.stderr.contains(word)
@@ -196,14 +200,32 @@ test "--out never replaces a model: its own, another or a corrupt one" with scen
     expect run_command("sample looped looped.qbm") == CommandResult {}
     write_file("cut.qbm", "QBM1")
     earlier = scenarios.read_file_bytes(name)
-    expect run_command("{save_table} {name}")
-      == refusal(3, "{name}: it's a model, and models are never replaced")
+    expect run_command("{save_table} {name}") == refusal(3, "{name}: {not_a_report}")
     expect scenarios.read_file_bytes(name) == earlier
   })
 }
 
+test "--out leaves a file that only nearly starts as a report does" with scenarios {
+  text = each(
+    "\n",
+    "QBM",
+    "Bench (m",
+    "bench (m)",
+    " Bench (m)",
+    "zone,floor_m,top_m",
+    "zone;floor_m;top_m;",
+    "\u{feff}zone,floor_m,top_m,",
+    "\"zone\",\"floor_m\",\"top_m\",",
+  )
+  with_tool(() => {
+    write_file("report.txt", text)
+    expect run_command("{save_table} report.txt") == refusal(3, "report.txt: {not_a_report}")
+    expect read_file("report.txt") == text
+  })
+}
+
 test "a report that doesn't fit on the disk leaves the file as it was" with scenarios {
-  earlier: Text? = each(none, "the last good report")
+  earlier: Text? = each(none, last_report)
   with_tool(() => {
     if earlier is some(text) { write_file("report.txt", text) }
     scenarios.set_disk_fault(:full)
@@ -215,7 +237,7 @@ test "a report that doesn't fit on the disk leaves the file as it was" with scen
 test "a kill, a power cut or a failing disk never leaves part of a report" with scenarios {
   has_earlier = each(false, true)
   with_tool(() => {
-    if has_earlier { write_file("report.txt", "the last good report") }
+    if has_earlier { write_file("report.txt", last_report) }
     scenarios.check_all_or_nothing("{save_table} report.txt")
   })
 }
@@ -223,7 +245,7 @@ test "a kill, a power cut or a failing disk never leaves part of a report" with 
 test "of two reports saved to one name at once, one is left whole" with scenarios {
   command = "{save_table} report.txt"
   with_tool(() => {
-    write_file("report.txt", "the last good report")
+    write_file("report.txt", last_report)
     scenarios.check_concurrent(command, "{command} --csv")
   })
 }
@@ -428,7 +450,7 @@ test "--out leaves the blocks alone, and a model whose first byte is damaged" wi
     write_file("damaged.qbm", concat(["X".bytes, model[1..]]))
     earlier = scenarios.read_file_bytes(name)
     expect run_command("table pit.qbm --benches 0,10 --csv --out {name}")
-      == refusal(3, "{name}: it isn't empty or an earlier report, so it's left alone")
+      == refusal(3, "{name}: {not_a_report}")
     expect scenarios.read_file_bytes(name) == earlier
   })
 }

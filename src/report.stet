@@ -7,6 +7,10 @@ import ./tally { is_tally, total_mass }
 
 const micrograms_per_kilogram = 1_000_000_000
 
+// Every report starts with one of these, which is how --out knows that it may replace one.
+pub const table_start = "Bench (m)"
+pub const csv_start = "zone,floor_m,top_m,"
+
 // A group of the table's rows: the rock in a bench, or in some other run of layers.
 data Section { name: Text, by_band: List<Amount> }
 

@@ -77,11 +77,11 @@ expect_exit 3 to_full_disk "$PROGRAM" import blocks.csv new.qbm
 expect_text err 'the output is incomplete'
 cmp new.qbm cube.qbm
 
-# A report replaces a longer file, even through a link, and nothing is printed.
+# A report replaces a longer one, even through a link, and nothing is printed.
 save_report() { timeout 60 "$PROGRAM" table cube.qbm --benches "$(seq -s , 0 5000)" "$@"; }
 save_report > printed.txt
 mkdir reports
-seq 200000 > reports/last.txt
+{ echo 'Bench (m)'; seq 200000; } > reports/last.txt
 ln -s reports/last.txt link.txt
 for name in link.txt reports/new.txt; do
   expect_exit 0 save_report --out $name
@@ -94,8 +94,16 @@ cmp reports/new.txt printed.txt
 ln cube.qbm hard.txt
 for name in cube.qbm reports/../cube.qbm link.qbm hard.txt new.qbm; do
   expect_exit 3 save_report --out $name
-  expect_text err "$name: it's a model"
+  expect_text err "$name: it isn't empty or an earlier report"
   cmp $name before.qbm
+done
+
+# Nor the blocks, even through a link.
+cp blocks.csv before.csv
+ln -s blocks.csv link.csv
+for name in blocks.csv link.csv; do
+  expect_exit 3 save_report --csv --out $name
+  cmp blocks.csv before.csv
 done
 
 # Only an ordinary file can hold a report.
