@@ -454,3 +454,16 @@ test "--out leaves the blocks alone, and a model whose first byte is damaged" wi
     expect scenarios.read_file_bytes(name) == earlier
   })
 }
+
+test "half a swap of two columns exits with 2, and leaves no model" with scenarios {
+  (columns, message) = each(
+    ("z=y", `y and z can't share the column "y"`),
+    ("z=Y", `y and z can't share the column "y"`),
+    ("grade=density", `density and grade can't share the column "density"`),
+  )
+  with_blocks("5,105,5,10,10,10,2.5,90\n", () => {
+    expect run_command("import blocks.csv pit.qbm --columns {columns}")
+      == refusal(2, "--columns: {message}")
+    expect read_file("pit.qbm") is none
+  })
+}
