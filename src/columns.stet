@@ -5,6 +5,16 @@ pub type Column = x | y | z | dx | dy | dz | density | grade
 
 // A column that isn't listed goes by its own name.
 pub type Headings { renamed: List<(Column, Text)> }
+  // Whatever a file's headings are, none is read as two things, unless both are sizes.
+  claim every field: Text {
+    every a in Column.all {
+      every b in Column.all {
+        if a != b and @is_heading(a, field) and @is_heading(b, field) {
+          a is :dx | :dy | :dz and b is :dx | :dy | :dz
+        }
+      }
+    }
+  }
 
 pub data BadOption { message: Text }
 
