@@ -48,8 +48,8 @@
 - Rule 11 outranks "other notes stay accepted": a row whose lines could be read as two blocks is
   refused, even if no one field has a row's worth of commas. So is a header that could hold a block.
 - Inside quotes, a CR with no LF counts as a line break when judging whether rows were swallowed.
-- Both sides of `=` in `--columns` may be in any letter case. One column may serve several names, as
-  in `dx=size,dy=size`.
+- Both sides of `=` in `--columns` may be in any letter case. If several pairs of names share a
+  column, only the first pair is named.
 - `import` judges a density or a grade after rounding it. A grade of 100.00004 is 100, one of
   -0.00005 is 0 and not missing, and a density of -0.0005 is air.
 - If only `import`'s summary can't be printed, the saved model stays, and the exit code is 3.

@@ -75,7 +75,9 @@ up to 65.535, and `grade` in percent. Faces are rounded to the millimetre, densi
 grade to four places, with halves going to the higher number. A block of density 0 is air, and so is
 space with no block. Blocks may touch, but not overlap.
 
-- `--columns x=XC,grade=CaCO3` gives other headings for any of the columns.
+- `--columns x=XC,grade=CaCO3` gives other headings for any of the columns. Only `dx`, `dy` and
+  `dz` may share a column, and only with one another. A name that isn't listed keeps its own heading,
+  so `z=y` is refused, and a swap is `z=y,y=z`.
 - `--missing-grade 10` fills in a blank or negative grade, which is otherwise refused.
 
 **A stray quote is refused if it may have swallowed rows.** A ditto mark (`"`) opens a quoted field,
@@ -124,6 +126,7 @@ src/header_rules.stet and src/node_rules.stet restate them.
 **Importing**
 
 Reading the CSV and writing the model's bytes are only tested. So is accepting every good CSV.
+- Whatever `--columns` is accepted, no heading stands for two names, unless both are sizes.
 - A number, or a centre plus or minus half a size, is rounded only once, from all its digits, with
   halves going to the higher number.
 - Blocks are refused for overlapping if two of them share some space, and only then. The lines that

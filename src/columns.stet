@@ -40,20 +40,41 @@ pub fn Headings.parse(option: Str?) -> Headings {
     renamed.push((column, heading))
   }
 
+  check_sharing(renamed)
   Headings { renamed }
 }
 
-fn Headings.heading(self, column: Column) -> Str {
-  if @renamed.first_where(pair => pair.0 == column) is some(pair) { pair.1 } else { column.name }
+fn check_sharing(renamed: [(Column, Text)]) {
+  for first in Column.all {
+    if Column.all.first_where(other => clashes(first, other, renamed)) is some(second) {
+      heading = heading_of(first, renamed)
+      fail BadOption {
+        message: "--columns: {first.name} and {second.name} can't share the column \"{heading}\"",
+      }
+    }
+  }
+}
+
+// Only the sizes may share a column, and only with one another.
+fn clashes(a: Column, b: Column, renamed: [(Column, Text)]) -> Bool {
+  a != b
+    and not (a.is_size() and b.is_size())
+    and unicode.equals_no_case(heading_of(a, renamed), heading_of(b, renamed))
+}
+
+fn Column.is_size(self) -> Bool { self is :dx | :dy | :dz }
+
+fn heading_of(column: Column, renamed: [(Column, Text)]) -> Str {
+  if renamed.first_where(pair => pair.0 == column) is some(pair) { pair.1 } else { column.name }
 }
 
 // Whether a field of the CSV's first row names this column.
 pub fn Headings.is_heading(self, column: Column, field: Str) -> Bool {
-  unicode.equals_no_case(field.trim(), @heading(column))
+  unicode.equals_no_case(field.trim(), heading_of(column, @renamed))
 }
 
 // Names a column in a message, as in `x` or `XC (x)`.
 pub fn Headings.label(self, column: Column) -> Text {
-  heading = @heading(column)
+  heading = heading_of(column, @renamed)
   if heading == column.name { heading } else { "{heading} ({column.name})" }
 }

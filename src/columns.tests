@@ -15,6 +15,13 @@ test "a wrong --columns is refused" {
     ("x= ", `--columns: "x= " isn't a name and a heading, as in x=XC`),
     ("east=XC", `--columns: "east" isn't x, y, z, dx, dy, dz, density or grade`),
     ("x=XC,y=YC,X=XC", "--columns has x twice"),
+    ("x=dx", `--columns: x and dx can't share the column "dx"`),
+    ("grade=Qualité,y= QUALITÉ", `--columns: y and grade can't share the column "QUALITÉ"`),
+    ("dx=s,dy=s,dz=S,density=s", `--columns: dx and density can't share the column "s"`),
   )
   expect Headings.parse(option) fails BadOption { message }
+}
+
+test "columns may be swapped, and the sizes may share one" {
+  expect Headings.parse(each("z=y,y=z", "x=x", "dz=dx", "dx=size,dy=size,dz=SIZE")) succeeds
 }

@@ -132,13 +132,16 @@ test "--out saves just what would be printed, to a free name, an empty file or a
 }
 
 test "a rerun replaces the report, and another command finds the new one" with scenarios {
-  columns = "x=zone,y=floor_m,z=top_m,dx=band_from_pct,dy=band_to_pct,dz=tonnes,density=tonnes"
+  columns =
+    "x=zone,y=floor_m,z=top_m,dx=band_from_pct,dy=band_to_pct,density=tonnes,grade=grade_pct"
   with_tool(() => {
     expect run_command("{save_table} report.txt --csv") == CommandResult {}
     expect run_command("{save_table} report.txt --bands 80") == CommandResult {}
     expect run_command("{save_table} report.txt --csv") == CommandResult {}
-    outcome = run_command("import report.txt pit.qbm --columns {columns},grade=grade_pct")
+    outcome = run_command("import report.txt pit.qbm --columns {columns},dz=band_to_pct")
     expect outcome.exit_code == 1 and outcome.stdout == "" and outcome.stderr.contains("line 2")
+    expect run_command("import report.txt pit.qbm --columns {columns},dz=tonnes")
+      == refusal(2, `--columns: dz and density can't share the column "tonnes"`)
   })
 }
 
@@ -465,5 +468,13 @@ test "half a swap of two columns exits with 2, and leaves no model" with scenari
     expect run_command("import blocks.csv pit.qbm --columns {columns}")
       == refusal(2, "--columns: {message}")
     expect read_file("pit.qbm") is none
+  })
+}
+
+test "a full swap still works, and so does one column for the sizes" with scenarios {
+  with_tool(() => {
+    write_file("pit.csv", "x,y,z,size,density,grade\n5,105,5,10,2.5,90\n")
+    expect run_command("import pit.csv pit.qbm --columns z=y,y=z,dx=size,dy=size,dz=SIZE")
+      == summary(["1", "0", "100 to 110", "10", "1", "2,500.000", "90.0000"])
   })
 }
