@@ -478,3 +478,14 @@ test "a full swap still works, and so does one column for the sizes" with scenar
       == summary(["1", "0", "100 to 110", "10", "1", "2,500.000", "90.0000"])
   })
 }
+
+const cut_short = "has no line end, so the file may be cut short"
+
+test "a last line with no line end is imported, with a warning" with scenarios {
+  with_blocks("5,5,5,10,10,10,2.5,90\n15,5,5,10,10,10,2.5,8", () => {
+    expect run_command("import blocks.csv pit.qbm") == CommandResult {
+      ..summary(["2", "0", "0 to 10", "10", "8", "5,000.000", "49.0000"]),
+      stderr: "quarry: blocks.csv: line 3 {cut_short}\n",
+    }
+  })
+}
