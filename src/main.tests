@@ -489,3 +489,34 @@ test "a last line with no line end is imported, with a warning" with scenarios {
     }
   })
 }
+
+test "wherever a file is cut, it's refused or warned of, unless that's at a line end"
+    with scenarios {
+  line_end = each("\n", "\r\n")
+  lines = [
+    "x,y,z,dx,dy,dz,rock,density,grade",
+    `1,1,1,2,2,2,"wet`,
+    `clay",2.5,80`,
+    "",
+    "3,1,1,2,2,2,marl,2.5,70.5",
+    "  ",
+    "",
+  ]
+  whole = lines.join(line_end)
+  with_tool(
+    () => for size in 0..=whole.size {
+      kept = whole[..size]
+      write_file("pit.csv", kept)
+      outcome = run_command("import pit.csv {size}.qbm --missing-grade 10")
+      if outcome.exit_code != 0 {
+        expect outcome.exit_code == 1
+          and size < whole.size
+          and not outcome.stderr.contains(cut_short)
+      } else if kept.ends_with("\n") {
+        expect outcome.stderr == ""
+      } else {
+        expect outcome.stderr == "quarry: pit.csv: line {kept.lines().size} {cut_short}\n"
+      }
+    }
+  )
+}
