@@ -53,6 +53,8 @@
 - `import` judges a density or a grade after rounding it. A grade of 100.00004 is 100, one of
   -0.00005 is 0 and not missing, and a density of -0.0005 is air.
 - If only `import`'s summary can't be printed, the saved model stays, and the exit code is 3.
+- The warning of a missing last line end follows the summary, even if that line is only spaces. An
+  import that fails doesn't give it, and a warning that can't be printed changes no exit code.
 - `--out` refuses, with 3, an existing file that it can't read, since that might not be a report.
 - FILE is looked at last, so a wrong argument or a corrupt model is reported ahead of a FILE that
   can't be saved.

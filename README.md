@@ -86,6 +86,10 @@ break and as many commas as separate the header's columns. That also refuses a l
 lines with that many commas: take out some of them, or its line breaks. Nor may several quoted fields
 join lines that could each be a block. A swallowed row with too few fields may pass for a note.
 
+**A file with no last line end may have been cut short,** as from a grade of `80` to `8`. Good files
+can lack one too, so it's imported as usual, with a warning on standard error that names its last
+line. A file that was cut exactly at a line end goes unnoticed.
+
 The grid is the largest length that divides every face's distance from the blocks' lowest south-west
 corner. So one stray block can make it tiny, and a model of over 50 million cells is refused.
 

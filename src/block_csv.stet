@@ -68,6 +68,12 @@ pub fn read_blocks(bytes: [u8], options: ReadOptions) -> BlockList {
   list
 }
 
+// Returns the last line's number if it has no line end. That's the only sign of a file that was cut
+// short inside its last value.
+pub fn unended_line(bytes: [u8]) -> Int? {
+  if bytes.ends_with("\n") { none } else { bytes.count(byte => byte == '\n') + 1 }
+}
+
 // The reader skips empty lines, and this skips lines of spaces too.
 fn next_row(edit reader: csv.Reader) -> Bool {
   loop {

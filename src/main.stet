@@ -193,6 +193,10 @@ fn import_blocks(blocks: cli.File, model: cli.File, options: ImportOptions) {
   }
 
   print_text(imported.summary)
+  if block_csv.unended_line(bytes) is some(line) {
+    warning = "{blocks.text()}: line {line} has no line end, so the file may be cut short"
+    Log.line("quarry: {system.unquoted_line(warning)}")
+  }
 }
 
 fn run() {

@@ -339,7 +339,7 @@ test "blocks of one rock share a cell, and so do air blocks and empty space" wit
 }
 
 test "a model of air has no grade" with scenarios {
-  with_blocks("0,0,0,1,1,0.5,0,", () => {
+  with_blocks("0,0,0,1,1,0.5,0,\n", () => {
     expect run_command("import blocks.csv pit.qbm")
       == summary(["1", "0", "-0.25 to 0.25", "0.5", "1", "0.000", "-"])
   })

@@ -92,10 +92,14 @@ def check_import(rng):
     cells = [(corner[2] + z * grid, grid, *rock) for (_, _, z), rock in rock_at.items()]
     tonnes, grade = figures(cells, None, None, 0, 10**6)
 
+    last_end = rng.choice(["", "\n"])
     with open("blocks.csv", "w") as file:
-        file.write("x,y,z,dx,dy,dz,density,grade\n" + "\n".join(map(",".join, rows)))
+        file.write("x,y,z,dx,dy,dz,density,grade\n" + "\n".join(map(",".join, rows)) + last_end)
     command = [os.environ["PROGRAM"], "import", "blocks.csv", "pit.qbm", "--missing-grade", "7.5"]
-    assert subprocess.check_output(command, text=True).splitlines() == [
+    done = subprocess.run(command, capture_output=True, text=True, check=True)
+    warning = f"line {len(rows) + 1} has no line end, so the file may be cut short"
+    assert done.stderr == ("" if last_end else f"quarry: blocks.csv: {warning}\n"), done
+    assert done.stdout.splitlines() == [
         f"Blocks: {len(blocks)}",
         f"Grades filled in: {sum(is_filled for _, _, is_filled in blocks)}",
         f"Elevations (m): {metres(corner[2])} to {metres(top)}",

@@ -77,6 +77,15 @@ expect_exit 3 to_full_disk "$PROGRAM" import blocks.csv new.qbm
 expect_text err 'the output is incomplete'
 cmp new.qbm cube.qbm
 
+# A warning that can't be written doesn't change the exit code.
+errors_to_full_disk() { "$@" 2> /dev/full; }
+errors_closed() { "$@" 2>&-; }
+head -c -1 blocks.csv > unended.csv
+for how in errors_to_full_disk errors_closed; do
+  expect_exit 0 $how "$PROGRAM" import unended.csv $how.qbm
+  cmp $how.qbm cube.qbm
+done
+
 # A report replaces a longer one, even through a link, and nothing is printed.
 save_report() { timeout 60 "$PROGRAM" table cube.qbm --benches "$(seq -s , 0 5000)" "$@"; }
 save_report > printed.txt
