@@ -427,10 +427,11 @@ test "a ditto mark that swallows rows is refused, and leaves no model" with scen
         """,
     ),
     (
-      3,
+      4,
       """
         rock,x,y,z,dx,dy,dz,density,grade
         marl,5,5,5,10,10,10,2.5,90
+        ,,,,,,,,
         ",15,5,5,10,10,10,2.5,80
         ",25,5,5,10,10,10,2.5,70
 
@@ -519,4 +520,26 @@ test "wherever a file is cut, it's refused or warned of, unless that's at a line
       }
     }
   )
+}
+
+test "a spreadsheet's empty rows are skipped, even before the header" with scenarios {
+  text = """
+    ,,,,,,,,
+    x,y,z,dx,dy,dz,density,grade,rock
+    5,5,5,10,10,10,2.5,90,"holes 1,2,3,4,
+    5,6,7,8"
+    , ,""
+    15,5,5,10,10,10,2.5,80,"holes 1,2,3,4,5,6,7,8,9"
+    25,5,5,10,10,10,2.5,70,core 6"
+    ,,,,,,,,
+
+    """
+  imported = summary(["3", "0", "0 to 10", "10", "22", "7,500.000", "80.0000"])
+  with_tool(() => {
+    write_file("pit.csv", text)
+    expect run_command("import pit.csv pit.qbm") == imported
+    expect run_command("table pit.qbm --benches 0,10 --csv --out pit.csv")
+      == refusal(3, "pit.csv: {not_a_report}")
+    expect run_command("import pit.csv again.qbm") == imported
+  })
 }
