@@ -166,6 +166,27 @@ test "whatever quotes its notes have, a file gives every block or is refused" (s
   }
 }
 
+type EmptyField = Int where 0 <= it <= 4
+const empty_fields = ["", "  ", `""`, `" "`, ` "" `]
+
+test "any row of empty fields is read as an empty line is, wherever it is" (row: List<EmptyField>) {
+  empty_row = row.map(field => copy empty_fields[field]).join(",")
+  line_end = each("\n", "\r\n")
+  start = each("", "\u{feff}")
+  lines = ["@", with_rock, "@", "{numbers},marl", "@", "@", "{numbers},", "@"]
+  text = "{start}{lines.join(line_end)}"
+  options = ReadOptions.parse(none, none)
+  list = read_blocks(text.replace("@", empty_row), options)
+  expect list == read_blocks(text.replace("@", ""), options)
+  expect list.blocks.map(each => each.line) == [4, 7]
+}
+
+test "a row with anything in it isn't skipped, even if that's only a note" {
+  at = each(0..9)
+  row = "{",".repeat(at)}{each("7", "marl", `","`, `""""`)}{",".repeat(8 - at)}"
+  expect refusal("{with_rock}\n{row}\n").starts_with("2: column ")
+}
+
 test "a needed column has to be there just once" {
   expect refusal("\nx,y,z,dx,dy,density,grade") == "2: column dz is absent"
   expect refusal("Y,{first_row}") == "1: column y is there twice"
