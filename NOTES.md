@@ -40,8 +40,8 @@
 - A model is held in memory whole, and nothing checks first that the machine has enough.
 - A number in BLOCKS may have a sign, and may start or end with its point, but has no exponent. A
   centre or a size of 10^15 m or more is out of range.
-- A row with a line break inside quotes is named by the line that it starts on. A line of spaces
-  counts as empty.
+- A row with a line break inside quotes is named by the line that it starts on.
+- In an empty row, tabs, no-break spaces and line breaks inside quotes count as spaces.
 - In BLOCKS, spaces around a quoted value are dropped too, inside or outside the quotes. An ignored
   column may be repeated, and may hold text that isn't UTF-8, or a quote, as in `6" core`. A quoted
   field that isn't closed or has text after it, and a CR with no LF, are refused with 1.

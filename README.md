@@ -73,7 +73,8 @@ The first row names the columns, in any order and letter case, and other columns
 `y` and `z` are a block's centre and `dx`, `dy` and `dz` its size, in metres. `density` is in t/m³,
 up to 65.535, and `grade` in percent. Faces are rounded to the millimetre, density to the kg/m³ and
 grade to four places, with halves going to the higher number. A block of density 0 is air, and so is
-space with no block. Blocks may touch, but not overlap.
+space with no block. Blocks may touch, but not overlap. A row whose fields are all empty or spaces,
+such as `,,,,,,,`, is skipped as an empty line is, even before the header. Both count in line numbers.
 
 - `--columns x=XC,grade=CaCO3` gives other headings for any of the columns. Only `dx`, `dy` and
   `dz` may share a column, and only with one another. A name that isn't listed keeps its own heading,

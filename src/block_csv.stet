@@ -74,13 +74,12 @@ pub fn unended_line(bytes: [u8]) -> Int? {
   if bytes.ends_with("\n") { none } else { bytes.count(byte => byte == '\n') + 1 }
 }
 
-// The reader skips empty lines, and this skips lines of spaces too.
+// The reader skips empty lines, and this skips a spreadsheet's empty rows and lines of spaces too.
 fn next_row(edit reader: csv.Reader) -> Bool {
   loop {
     has_row = reader.next() catch e { fail BadLine { line: e.line, message: "{e.kind.message()}" } }
     if not has_row { return false }
-    is_spaces = reader.row is [field] and not field.is_empty() and field.is_blank()
-    if not is_spaces { return true }
+    if not reader.row.all(field => field.is_blank()) { return true }
   }
 }
 

@@ -46,7 +46,7 @@ test "a bad row is refused with its line and column" {
   (row, message) = each(
     ("0,0,0,1,1,1,2", "expected 8 fields, but found 7"),
     ("0,0,0,1,1,1,2,5,", "expected 8 fields, but found 9"),
-    (`""`, "expected 8 fields, but found 1"),
+    (`"a"`, "expected 8 fields, but found 1"),
     (`0,0,0,1,1,1,2,"5`, "a quote isn't closed"),
     (",0,0,1,1,1,2,5", `column x: "" isn't a plain decimal number`),
     ("0,1e3,0,1,1,1,2,5", `column y: "1e3" isn't a plain decimal number`),
