@@ -24,8 +24,9 @@ The table goes on with all the benches together, the rock above and below them, 
 - `--csv` prints a row for each bench and band, and for the rock above and below, with no totals.
 - `--out FILE` saves the report to FILE, and prints nothing. See "Saving the table" below.
 
-**Lists take no thousands separators.** Commas separate the numbers, so `--benches 990,1,000` means
-990, 1 and 0. Write `990,1000`.
+**Lists take no thousands separators or decimal commas.** Commas separate the numbers, so
+`--benches 990,1,000` means 990, 1 and 0, and `--bands 82,5` means 82 and 5. Write `990,1000` and
+`82.5`.
 
 The samples are `beds`, a 20 m cube that you can check by hand, `hill`, a limestone hill from 40 to
 180 m, and three corrupt ones: `shared`, `looped` and `out-of-range`.
@@ -45,7 +46,8 @@ about 40 seconds.
 
 The file gets exactly what would have been printed. Only `--csv` chooses the format, whatever the
 file is called, and folders aren't created. An earlier report is replaced without asking, in one
-step, so a mistyped elevation or a full disk leaves the last good report as it was.
+step, so a mistyped elevation or a full disk leaves the last good report as it was. A symbolic link
+is followed, but the file's other hard links keep the old report.
 
 **Only an empty file or an earlier report is replaced.** A report is a file that starts with exactly
 `Bench (m)` or `zone,floor_m,top_m,`, and either format may replace the other. Any other file, such
@@ -93,12 +95,16 @@ line. A file that was cut exactly at a line end goes unnoticed.
 
 The grid is the largest length that divides every face's distance from the blocks' lowest south-west
 corner. So one stray block can make it tiny, and a model of over 50 million cells is refused.
+Sub-blocks that are off a coarse grid, such as thirds of a 10 m block, must be regularised first.
 
 It exits with 1 for blocks that are refused, naming the lines at fault or the grid, 2 for a wrong
-argument or a file that can't be read, and 3 if the model exists or can't be written. A million
-blocks of 10 × 10 × 5 m take about 3 seconds and 300 MB. Nearly 50 million cells take about 10
-seconds and 2.3 GB, and refusing more has taken up to 7 seconds and 1.5 GB. The slowest shape that's
-known takes minutes: thousands of 1 mm sheets of one rock, 10 km wide, under a million other blocks.
+argument or a file that can't be read, and 3 if the model exists or can't be written. If the disk
+fails just after saving, it may exit with 3 and still leave the whole model.
+
+A million blocks of 10 × 10 × 5 m take about 3 seconds and 300 MB. Nearly 50 million cells take about
+10 seconds and 2.3 GB, and refusing more has taken up to 7 seconds and 1.5 GB. The slowest shape
+that's known takes minutes: thousands of 1 mm sheets of one rock, 10 km wide, under a million other
+blocks.
 
 ## What's proved
 The proofs suppose that memory doesn't run out. They judge a file by FORMAT.md's rules, as
@@ -148,7 +154,7 @@ Reading the CSV and writing the model's bytes are only tested. So is accepting e
   - `table` printed the report of the whole model, and nothing else. With `--out`, it saved that same
     report to the file, and printed nothing.
   - `sample` saved its file.
-  - `import` saved the model, and printed just its summary.
+  - `import` saved the model, and printed just its summary on standard output.
 - The command only fails with:
   - 1, for a corrupt model or blocks that are refused;
   - 2, for arguments that are refused or a file that can't be read;
@@ -176,7 +182,8 @@ Reading the CSV and writing the model's bytes are only tested. So is accepting e
   follows links, and refuses folders, pipes and devices.
 - The samples, and the code that writes them and imported models, including that it doesn't crash.
 - Reading `import`'s options, and a CSV's rows, columns and digits into blocks, with air, missing
-  grades and which rows are refused.
+  grades, empty rows and which rows are refused.
+- That a stray quote loses no block, and the warning that a file may be cut short.
 - That an import has the fewest cells, which models are refused as too large, and the summary's
   figures and wording.
 - From end to end, that an imported model's table is the one that its blocks give.
