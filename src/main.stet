@@ -200,6 +200,8 @@ fn import_blocks(blocks: cli.File, model: cli.File, options: ImportOptions) {
 }
 
 fn run() {
+  claim if succeeds { has_done_as_asked() }
+
   // A second --benches would otherwise replace the first, with no warning.
   command = cli.read<Command>("quarry", reject_repeats: true, prints_help: false) catch e {
     if e.reason is :help { return print_text(e.help.map(line => "{line}\n").join("")) }
@@ -233,10 +235,7 @@ fn main() -> u8 {
   ]
 
   // An exit code of 0 means that what the command line asks for was done.
-  claim if result == 0 {
-    (any cli.read<Command>(_, _, _, _, _) returned command { has_done(command) })
-      or any cli.read<Command>(_, _, _, _, _) failed e { e.reason is :help }
-  }
+  claim if result == 0 { has_done_as_asked() }
 
   // `table` saves nothing but its whole report, where --out says, whether or not it succeeds.
   claim cli.read.calls.size == 1
@@ -291,6 +290,11 @@ fn main() -> u8 {
 }
 
 // The rest is for the claims.
+
+spec fn has_done_as_asked() -> Bool {
+  (any cli.read<Command>(_, _, _, _, _) returned command { has_done(command) })
+    or any cli.read<Command>(_, _, _, _, _) failed e { e.reason is :help }
+}
 
 spec fn has_done(command: Command) -> Bool {
   match command {
