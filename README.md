@@ -101,10 +101,11 @@ It exits with 1 for blocks that are refused, naming the lines at fault or the gr
 argument or a file that can't be read, and 3 if the model exists or can't be written. If the disk
 fails just after saving, it may exit with 3 and still leave the whole model.
 
-A million blocks of 10 × 10 × 5 m take about 3 seconds and 300 MB. Nearly 50 million cells take about
-10 seconds and 2.3 GB, and refusing more has taken up to 7 seconds and 1.5 GB. The slowest shape
-that's known takes minutes: thousands of 1 mm sheets of one rock, 10 km wide, under a million other
-blocks.
+A million blocks of 10 × 10 × 5 m take about 3 seconds and 300 MB. Nearly 50 million cells take
+about 10 seconds and 2.3 GB, and refusing more has taken up to 7 seconds and 1.5 GB. The slowest
+shape that's known takes minutes: thousands of 1 mm sheets of one rock, 10 km wide, under a million
+other blocks. With 16,000 columns, a row whose notes have a line break and as many commas takes 0.6
+seconds.
 
 ## What's proved
 The proofs suppose that memory doesn't run out. They judge a file by FORMAT.md's rules, as

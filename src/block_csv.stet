@@ -41,18 +41,15 @@ pub fn read_blocks(bytes: [u8], options: ReadOptions) -> BlockList {
   var reader = csv.reader(text, ','), list = BlockList {}
   if not next_row(edit reader) { return list }
 
+  // This comes first, since a stray quote may have swallowed some of the headings too.
   if stray_quotes.has_swallowed_row(reader.row, reader.row.size) { fail quote_refusal(reader.line) }
   header = read_header(reader.row, reader.line, options.headings)
   columns = List.filled_by(header.field_count, at => header.column_at(at))
-  if stray_quotes.hides_block(reader.row, columns, 0) { fail quote_refusal(reader.line) }
+  if stray_quotes.may_hide_block(reader.row, columns, 0) { fail quote_refusal(reader.line) }
 
   while next_row(edit reader) {
     line = reader.line
-    if stray_quotes.has_swallowed_row(reader.row, header.field_count)
-        or stray_quotes.hides_block(reader.row, columns, 1) {
-      fail quote_refusal(line)
-    }
-
+    if stray_quotes.may_hide_block(reader.row, columns, 1) { fail quote_refusal(line) }
     if reader.row.size != header.field_count {
       message = "expected {header.field_count} fields, but found {reader.row.size}"
       fail BadLine { line, message }

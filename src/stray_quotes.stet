@@ -6,20 +6,22 @@ import ./numeral { Numeral }
 
 const line_breaks = ascii_set("\r\n")
 
-// One field holds a line break, and as many commas as a whole row has.
-pub fn has_swallowed_row(fields: [Text], column_count: Size) -> Bool {
-  fields.any(field => has_line_break(field) and field.count(",") >= column_count - 1)
-}
-
-// Several stray quotes can share out a row's commas among their fields. Sound notes may have just
-// as many, so this looks for more blocks' numbers than the `block_count` that the row should give.
+// Whether a row may hold more than the `block_count` that it's read as, which is 0 for the header.
 // `columns` is in the file's order, with none for a column of notes.
-pub fn hides_block(fields: [Text], columns: [Column?], block_count: Size) -> Bool {
+pub fn may_hide_block(fields: [Text], columns: [Column?], block_count: Size) -> Bool {
   if not fields.any(has_line_break) { return false }
+  if has_swallowed_row(fields, columns.size) { return true }
 
+  // Several stray quotes can share out a row's commas among their fields. Sound notes may have just
+  // as many, so this looks for the blocks' numbers too.
   var text = ""
   csv.add_exact_row(edit text, fields, ',')
   text.count(",") >= 2 * (columns.size - 1) and count_blocks(text, columns) > block_count
+}
+
+// One field holds a line break, and as many commas as a whole row has.
+pub fn has_swallowed_row(fields: [Text], column_count: Size) -> Bool {
+  fields.any(field => has_line_break(field) and field.count(",") >= column_count - 1)
 }
 
 fn has_line_break(field: Str) -> Bool { field.find_in(line_breaks) is not none }
