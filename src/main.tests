@@ -65,6 +65,13 @@ test "a corrupt link gives its position, and no table" with scenarios {
   })
 }
 
+test "a file that isn't a model is refused at its first byte" with scenarios {
+  with_blocks("5,5,5,10,10,10,2.5,90\n", () => {
+    expect run_command("table blocks.csv --benches 0,10")
+      == refusal(1, "blocks.csv: byte 0 (0x0): not a block model: it doesn't start with QBM1")
+  })
+}
+
 test "mistakes in the command line exit with 2" with scenarios {
   with_tool(() => {
     expect run_command("table x --benches 0,1") == refusal(2, "\"x\": no such file or folder")
@@ -301,6 +308,50 @@ test "blocks are imported once, and their table is theirs" with scenarios {
   })
 }
 
+test "numbers with a sign or a bare point are imported, and their table is theirs" with scenarios {
+  rows = """
+    +5,5.,-5,10,10,10,2.5,80
+    15,5,-5,10,10,10,2.0005,100
+    5,5,5,10,10,10,1.8,.5
+    15,5,5,10,10,10,0,
+
+    """
+  expected = """
+    Bench (m)    Band (%)      Tonnes  Grade (%)
+
+    0 to 2.5     0 to 80      450.000     0.5000
+    0 to 2.5     80 to 100      0.000          -
+    0 to 2.5     all          450.000     0.5000
+
+    -4 to 0      0 to 80        0.000          -
+    -4 to 0      80 to 100  1,800.400    88.8914
+    -4 to 0      all        1,800.400    88.8914
+
+    All benches  0 to 80      450.000     0.5000
+    All benches  80 to 100  1,800.400    88.8914
+    All benches  all        2,250.400    71.2162
+
+    Above 2.5    0 to 80    1,350.000     0.5000
+    Above 2.5    80 to 100      0.000          -
+    Above 2.5    all        1,350.000     0.5000
+
+    Below -4     0 to 80        0.000          -
+    Below -4     80 to 100  2,700.600    88.8914
+    Below -4     all        2,700.600    88.8914
+
+    Whole model  0 to 80    1,800.000     0.5000
+    Whole model  80 to 100  4,501.000    88.8914
+    Whole model  all        6,301.000    63.6407
+
+    """
+  with_blocks(rows, () => {
+    expect run_command("import blocks.csv pit.qbm")
+      == summary(["4", "0", "-10 to 10", "10", "8", "6,301.000", "63.6407"])
+    expect run_command("table pit.qbm --benches 2.5,-4,0 --bands 100,80,0")
+      == CommandResult { stdout: expected }
+  })
+}
+
 test "an export with other headings and missing grades is imported" with scenarios {
   lines = [
     "\u{feff}Rock,CaCO3,Grade,ZC,YC,XC,dX,dY,dZ,Density",
@@ -393,6 +444,17 @@ test "mistakes in an import's command line exit with 2, and leave no model" with
   })
 }
 
+test "--missing-grade and --bands refuse a percentage in the same words" with scenarios {
+  word = each("100.0001", "-1", "1.00001", "ten")
+  reason = "\"{word}\" isn't a percentage from 0 to 100, with up to 4 decimal places"
+  with_blocks("5,5,5,10,10,10,2.5,\n", () => {
+    expect run_command("import blocks.csv pit.qbm --missing-grade {word}")
+      == refusal(2, "--missing-grade: {reason}")
+    expect run_command("table pit.qbm --benches 0,10 --bands {word}")
+      == refusal(2, "--bands: {reason}")
+  })
+}
+
 test "an import never replaces a file, not even its own blocks" with scenarios {
   with_blocks("0,0,0,1,1,1,2,50", () => {
     expect run_command("import blocks.csv blocks.csv")
@@ -434,6 +496,16 @@ test "a ditto mark that swallows rows is refused, and leaves no model" with scen
         ,,,,,,,,
         ",15,5,5,10,10,10,2.5,80
         ",25,5,5,10,10,10,2.5,70
+
+        """,
+    ),
+    (
+      3,
+      """
+        x,y,z,dx,dy,dz,density,grade,rock,age,hole
+        5,5,5,10,10,10,2.5,90,marl,old,6
+        15,5,5,10,10,10,2.5,90,marl,",7
+        25,5,5,10,10,10,2.5,90,",","
 
         """,
     ),
