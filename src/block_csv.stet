@@ -1,7 +1,7 @@
 // Reads a CSV of blocks, and rounds each one to the model's units.
 import csv
 import ./block { Block, Coordinate, Region, Span }
-import ./columns { BadOption, Column, Headings }
+import ./columns { BadOption, Column, Header, Headings }
 import ./numeral { Numeral }
 import ./plan { Percent }
 import ./rock { Grade, Rock, air }
@@ -15,9 +15,6 @@ const leniency = csv.Leniency { quotes: :allow_bare, trim_around_quotes: true }
 pub data ReadOptions { headings: Headings, missing_grade: Grade? }
 pub data BlockList { blocks: List<Block> = [], filled_grade_count: Size = 0 }
 pub data BadLine { line: Size, message: Text }
-
-// Where each column is among a row's fields, in the order of `Column.all`.
-data Header { field_count: Size, positions: [Size; 8] } where positions.all(at => at < field_count)
 
 type Row { line: Size, fields: [Text], header: Header, headings: read Headings }
   where fields.size == header.field_count
@@ -41,24 +38,13 @@ pub fn read_blocks(bytes: [u8], options: ReadOptions) -> BlockList {
   var reader = csv.reader(text, ','), list = BlockList {}
   if not next_row(edit reader) { return list }
 
-  // This comes first, since a stray quote may have swallowed some of the headings too.
-  if stray_quotes.has_swallowed_row(reader.row, reader.row.size) { fail quote_refusal(reader.line) }
   header = read_header(reader.row, reader.line, options.headings)
-  columns = List.filled_by(header.field_count, at => header.column_at(at))
-  if stray_quotes.may_hide_block(reader.row, columns, 0) { fail quote_refusal(reader.line) }
-
   while next_row(edit reader) {
-    line = reader.line
-    if stray_quotes.may_hide_block(reader.row, columns, 1) { fail quote_refusal(line) }
-    if reader.row.size != header.field_count {
-      message = "expected {header.field_count} fields, but found {reader.row.size}"
-      fail BadLine { line, message }
-    }
-
-    row = Row { line, fields: reader.row, header, headings: options.headings }
+    check_row(reader.row, reader.line, header)
+    row = Row { line: reader.line, fields: reader.row, header, headings: options.headings }
     region = Region { x: row.span(:x, :dx), y: row.span(:y, :dy), z: row.span(:z, :dz) }
     (found, is_filled_in) = row.rock(options.missing_grade)
-    list.blocks.push(Block { region, rock: found, line })
+    list.blocks.push(Block { region, rock: found, line: row.line })
     if is_filled_in { list.filled_grade_count += 1 }
   }
 
@@ -80,11 +66,16 @@ fn next_row(edit reader: csv.Reader) -> Bool {
   }
 }
 
-fn quote_refusal(line: Size) -> BadLine {
-  BadLine { line, message: "a quote may have swallowed rows" }
+fn read_header(fields: [Text], line: Size, headings: Headings) -> Header {
+  // This comes first, since a stray quote may have swallowed some of the headings too.
+  if stray_quotes.has_row_in_one_field(fields, fields.size) { fail quote_refusal(line) }
+  header = find_columns(fields, line, headings)
+  if stray_quotes.could_be_header_and_block(fields, header) { fail quote_refusal(line) }
+
+  header
 }
 
-fn read_header(fields: [Text], line: Size, headings: Headings) -> Header {
+fn find_columns(fields: [Text], line: Size, headings: Headings) -> Header {
   var positions: [Size; 8] = [0; 8]
   for column in Column.all {
     first = fields.find_where(field => headings.is_heading(column, field))
@@ -99,8 +90,17 @@ fn read_header(fields: [Text], line: Size, headings: Headings) -> Header {
   Header { field_count: fields.size, positions }
 }
 
-// Returns none for a column that's ignored.
-fn Header.column_at(self, at: Size) -> Column? { Column.all[try @positions.find(at)] }
+// A stray quote is blamed ahead of the wrong count of fields that it may leave.
+fn check_row(fields: [Text], line: Size, header: Header) {
+  if stray_quotes.may_have_joined_rows(fields, header) { fail quote_refusal(line) }
+  if fields.size != header.field_count {
+    fail BadLine { line, message: "expected {header.field_count} fields, but found {fields.size}" }
+  }
+}
+
+fn quote_refusal(line: Size) -> BadLine {
+  BadLine { line, message: "a quote may have swallowed rows" }
+}
 
 fn Row.span(self, centre_column: Column, size_column: Column) -> Span {
   centre = @metres(centre_column)
@@ -147,7 +147,7 @@ fn Row.number(self, column: Column) -> Numeral {
   Numeral.read(@field(column)) else fail @refusal(column, "isn't a plain decimal number")
 }
 
-fn Row.field(self, column: Column) -> Str { @fields[@header.positions[Int(column)]].trim() }
+fn Row.field(self, column: Column) -> Str { @fields[@header.position(column)].trim() }
 
 fn Row.refusal(self, column: Column, reason: Str) -> BadLine {
   BadLine {

@@ -1,4 +1,4 @@
-// The columns that a CSV of blocks needs, and the headings that they go by.
+// The columns that a CSV of blocks needs, the headings that they go by, and where they are.
 import unicode
 
 pub type Column = x | y | z | dx | dy | dz | density | grade
@@ -15,6 +15,11 @@ pub type Headings { renamed: List<(Column, Text)> }
       }
     }
   }
+
+// Where each column is among a row's fields, in the order of `Column.all`. The other fields are
+// notes, which are ignored.
+pub data Header { field_count: Size, positions: [Size; 8] }
+  where positions.all(at => at < field_count)
 
 pub data BadOption { message: Text }
 
@@ -78,3 +83,5 @@ pub fn Headings.label(self, column: Column) -> Text {
   heading = heading_of(column, @renamed)
   if heading == column.name { heading } else { "{heading} ({column.name})" }
 }
+
+pub fn Header.position(self, column: Column) -> Size { @positions[Int(column)] }
