@@ -4,6 +4,7 @@ import io
 import system
 import ./block_csv { ReadOptions }
 import ./block_import
+import ./failure { Failure, bad_contents, bad_input, not_written }
 import ./fault { Fault }
 import ./header_rules
 import ./layout
@@ -44,13 +45,6 @@ ImportOptions is cli.Cli {
   columns as "--columns NAMES", missing_grade as "--missing-grade PERCENT"
 }
 
-const exit_corrupt_model = 1
-const exit_bad_blocks = 1
-const exit_bad_input = 2
-const exit_write_failed = 3
-
-data Failure { exit_code: u8, message: Text }
-
 fn load_cells(model: cli.File) -> List<Cell> {
   claim if succeeds { rock.fit_in_largest_cube(result) }
 
@@ -66,12 +60,9 @@ fn load_cells(model: cli.File) -> List<Cell> {
     }
   }
 
-  bytes = io.read(model.path(), max_bytes: layout.max_file_size) catch e {
-    fail Failure { exit_code: exit_bad_input, message: "{e}" }
-  }
-
+  bytes = io.read(model.path(), max_bytes: layout.max_file_size) catch e { fail bad_input("{e}") }
   octree.read_cells(ModelFile(bytes)) catch Fault(fault) {
-    fail Failure { exit_code: exit_corrupt_model, message: "{model.text()}: {fault}" }
+    fail bad_contents(model.text(), "{fault}")
   }
 }
 
@@ -87,10 +78,7 @@ fn write_table(model: cli.File, options: TableOptions) {
   // A table that couldn't be written never passes for a success, or for a bad model or argument.
   claim if io.with_stdout failed _ or save_report failed _ { fails Failure { exit_code: 3, .. } }
 
-  plan = Plan.parse(options.benches, options.bands) catch e {
-    fail Failure { exit_code: exit_bad_input, message: e.message }
-  }
-
+  plan = Plan.parse(options.benches, options.bands) catch e { fail bad_input(e.message) }
   bands = tally(load_cells(model), plan)
   text = if options.csv { report.as_csv(bands, plan) } else { report.as_table(bands, plan) }
   if options.out is some(file) { save_report(file, text) } else { print_text(text) }
@@ -113,14 +101,13 @@ fn save_report(file: cli.File, text: Str) {
       replace_report(file, text)
     }
   } catch io.Error(e) {
-    fail Failure { exit_code: exit_write_failed, message: "{e}" }
+    fail not_written("{e}")
   }
 }
 
 fn replace_report(file: cli.File, text: Str) {
   if not may_replace(file.path()) {
-    message = "{file.text()}: it isn't empty or an earlier report, so it's left alone"
-    fail Failure { exit_code: exit_write_failed, message }
+    fail not_written("{file.text()}: it isn't empty or an earlier report, so it's left alone")
   }
 
   io.save(file.path(), text)
@@ -157,17 +144,13 @@ fn is_device_name(path: Str) -> Bool {
 }
 
 fn print_text(text: Str) {
-  io.with_stdout(print => print(text)) catch e {
-    fail Failure { exit_code: exit_write_failed, message: "the output is incomplete: {e}" }
-  }
+  io.with_stdout(print => print(text)) catch e { fail not_written("the output is incomplete: {e}") }
 }
 
 fn write_sample(sample: Sample, file: cli.File) {
   claim if io.save_new failed _ { fails Failure { exit_code: 3, .. } }
 
-  io.save_new(file.path(), samples.model_bytes(sample)) catch e {
-    fail Failure { exit_code: exit_write_failed, message: "{e}" }
-  }
+  io.save_new(file.path(), samples.model_bytes(sample)) catch e { fail not_written("{e}") }
 }
 
 fn import_blocks(blocks: cli.File, model: cli.File, options: ImportOptions) {
@@ -177,21 +160,15 @@ fn import_blocks(blocks: cli.File, model: cli.File, options: ImportOptions) {
   claim if succeeds { has_imported(blocks, model, options) }
 
   read_options = ReadOptions.parse(options.columns, options.missing_grade) catch e {
-    fail Failure { exit_code: exit_bad_input, message: e.message }
+    fail bad_input(e.message)
   }
 
-  bytes = io.read(blocks.path()) catch e {
-    fail Failure { exit_code: exit_bad_input, message: "{e}" }
-  }
-
+  bytes = io.read(blocks.path()) catch e { fail bad_input("{e}") }
   imported = block_import.convert(bytes, read_options) catch e {
-    fail Failure { exit_code: exit_bad_blocks, message: "{blocks.text()}: {e.message}" }
+    fail bad_contents(blocks.text(), e.message)
   }
 
-  io.save_new(model.path(), imported.model) catch e {
-    fail Failure { exit_code: exit_write_failed, message: "{e}" }
-  }
-
+  io.save_new(model.path(), imported.model) catch e { fail not_written("{e}") }
   print_text(imported.summary)
   if block_csv.unended_line(bytes) is some(line) {
     warning = "{blocks.text()}: line {line} has no line end, so the file may be cut short"
@@ -205,7 +182,7 @@ fn run() {
   // A second --benches would otherwise replace the first, with no warning.
   command = cli.read<Command>("quarry", reject_repeats: true, prints_help: false) catch e {
     if e.reason is :help { return print_text(e.help.map(line => "{line}\n").join("")) }
-    fail Failure { exit_code: exit_bad_input, message: "{e} (see --help)" }
+    fail bad_input("{e} (see --help)")
   }
 
   match command {
