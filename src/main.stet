@@ -129,11 +129,9 @@ fn may_replace(path: Path) -> Bool {
   if stat.kind is :folder { fail io.error(path, :is_folder) }
   if stat.kind is not :file or is_device_name(path.display()) { fail io.error(path, :not_file) }
 
-  var start = List.filled(max(report.table_start.size, report.csv_start.size), u8(0))
+  var start = List.filled(report.longest_start, u8(0))
   size = io.open(path).read_at(0, edit start)
-  size == 0
-    or start[..size].starts_with(report.table_start)
-    or start[..size].starts_with(report.csv_start)
+  size == 0 or report.starts_like_report(start[..size])
 }
 
 // `io.save` writes straight to these names, even if one leads to an ordinary file, as /dev/stdout

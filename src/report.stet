@@ -7,12 +7,25 @@ import ./tally { is_tally, total_mass }
 
 const micrograms_per_kilogram = 1_000_000_000
 
+const table_headings: List<Text> = ["Bench (m)", "Band (%)", "Tonnes", "Grade (%)"]
+
+const csv_headings: List<Text> = [
+  "zone", "floor_m", "top_m", "band_from_pct", "band_to_pct", "tonnes", "grade_pct",
+]
+
 // Every report starts with one of these, which is how --out knows that it may replace one.
-pub const table_start = "Bench (m)"
-pub const csv_start = "zone,floor_m,top_m,"
+const table_start = table_headings[0]
+const csv_start = "{csv_headings[..3].join(",")},"
+
+// This many of a file's first bytes are enough for `starts_like_report`.
+pub const longest_start = max(table_start.size, csv_start.size)
 
 // A group of the table's rows: the rock in a bench, or in some other run of layers.
 data Section { name: Text, by_band: List<Amount> }
+
+pub fn starts_like_report(bytes: [u8]) -> Bool {
+  bytes.starts_with(table_start) or bytes.starts_with(csv_start)
+}
 
 // `bands` is a tally, as `bands[band][layer]`.
 pub fn as_table(bands: [List<Amount>], plan: Plan) -> Text {
@@ -36,7 +49,7 @@ fn table_rows(all: [Section], plan: Plan) -> List<List<Text>> {
     shows_section(result[1 + i * height..1 + (i + 1) * height], section, plan)
   }
 
-  var rows: List<List<Text>> = [["Bench (m)", "Band (%)", "Tonnes", "Grade (%)"]]
+  var rows: List<List<Text>> = [table_headings]
   for done, section in all {
     invariant rows.size == 1 + done * height
     invariant every i in 0..done {
@@ -115,7 +128,7 @@ pub fn as_csv(bands: [List<Amount>], plan: Plan) -> Text {
   }
 
   var out = csv.Writer.for_programs(',', line_ending: :lf)
-  out.write_row(["zone", "floor_m", "top_m", "band_from_pct", "band_to_pct", "tonnes", "grade_pct"])
+  out.write_row(csv_headings)
   for layer in reverse 0..plan.elevations.interval_count() {
     invariant csv.Writer.write_row.calls.size
       == 1 + (plan.elevations.interval_count() - layer) * bands.size

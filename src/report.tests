@@ -42,6 +42,12 @@ test "a single band has no total beside it" {
   expect not as_table([low_grade], Plan.parse("-5,0,7.5", "0,100")).contains(" all ")
 }
 
+test "either format is known as a report by its first bytes" {
+  plan = Plan.parse("-5,0,7.5", "0,100")
+  text = each(as_table([low_grade], plan), as_csv([low_grade], plan))
+  expect starts_like_report(text.bytes[..longest_start])
+}
+
 test "tonnes are rounded to the nearest kilogram, with halves going up" {
   expect tonnes_text(Amount { mass: 499_999_999 }) == "0.000"
   expect tonnes_text(Amount { mass: 500_000_000 }) == "0.001"
