@@ -74,7 +74,10 @@ fn write_table(model: cli.File, options: TableOptions) {
 
   // Nothing is written for a model that's refused. Otherwise it's the report of all its cells.
   claim before io.with_stdout(_) { options.out is none and load_cells(model) returned _ }
-  claim before save_report(file, text) { options.out == file and is_report(text, model, options) }
+  claim before save_report(file, text) {
+    options.out == file and is_report_of_model(text, model, options)
+  }
+
   claim if succeeds { has_written_report(model, options) }
 
   // A table that couldn't be written never passes for a success, or for a bad model or argument.
@@ -174,7 +177,7 @@ fn main() -> u8 {
   // Whatever is replaced was empty or an earlier report, unless it has changed since it was read.
   claim before io.save(path, _, _) {
     io.stat(path) returned none or every contents: List<u8> {
-      if io.holds(path.display(), contents) { is_empty_or_report(contents) }
+      if io.holds(path.display(), contents) { is_empty_or_starts_as_report(contents) }
     }
   }
 
@@ -211,12 +214,13 @@ fn main() -> u8 {
 
 // The rest is for the claims.
 
+// The command line asks for help, or for a command whose output has been written.
 spec fn has_done_as_asked() -> Bool {
-  (any cli.read<Command>(_, _, _, _, _) returned command { has_done(command) })
+  (any cli.read<Command>(_, _, _, _, _) returned command { has_written_output(command) })
     or any cli.read<Command>(_, _, _, _, _) failed e { e.reason is :help }
 }
 
-spec fn has_done(command: Command) -> Bool {
+spec fn has_written_output(command: Command) -> Bool {
   match command {
     :table(model, options) => has_written_report(model, options)
     :sample(name, file) => any io.save_new(path, bytes, _) returned _ {
@@ -244,10 +248,11 @@ spec fn asks_to_save(command: Command, path: Path, bytes: [u8]) -> Bool {
   command is :table(model, options)
     and options.out is some(file)
     and path == file.path()
-    and is_report(bytes, model, options)
+    and is_report_of_model(bytes, model, options)
 }
 
-spec fn is_report(bytes: [u8], model: cli.File, options: TableOptions) -> Bool {
+// These bytes are the whole report of this model, with these options.
+spec fn is_report_of_model(bytes: [u8], model: cli.File, options: TableOptions) -> Bool {
   any load_cells(loaded) returned cells {
     loaded == model and report_of(cells, options) is some(text) and bytes == text.bytes
   }

@@ -35,7 +35,8 @@ fn may_replace(path: Path) -> Bool {
   // Unless the name is free, the file's first bytes decide, and no sound model passes.
   claim every contents: List<u8> {
     if succeeds and io.holds(path.display(), contents) and not io.stat(path) returned none {
-      result == is_empty_or_report(contents) and not (result and header_rules.is_sound(contents))
+      result == is_empty_or_starts_as_report(contents)
+        and not (result and header_rules.is_sound(contents))
     }
   }
 
@@ -62,7 +63,8 @@ spec fn has_saved(file: cli.File, text: Str) -> Bool {
     or any io.save(path, bytes, _) returned _ { path == file.path() and bytes == text.bytes }
 }
 
-spec fn is_empty_or_report(contents: [u8]) -> Bool {
+// These are README.md's words. They're spelled out so that a slip in report.stet can't change them.
+spec fn is_empty_or_starts_as_report(contents: [u8]) -> Bool {
   contents.is_empty()
     or contents.starts_with("Bench (m)")
     or contents.starts_with("zone,floor_m,top_m,")
