@@ -72,14 +72,17 @@ test "a file that isn't a model is refused at its first byte" with scenarios {
   })
 }
 
-test "mistakes in the command line exit with 2" with scenarios {
+test "mistakes in a table's command line exit with 2" with scenarios {
   with_tool(() => {
     expect run_command("table x --benches 0,1") == refusal(2, "\"x\": no such file or folder")
     expect run_command("table beds.qbm --benches 1,1") == refusal(2, "--benches has 1 twice")
     expect run_command("table beds.qbm") == refusal(2, "--benches is needed (see --help)")
     expect run_command("table beds.qbm --benches 0,1 --benches 2,3").exit_code == 2
-    expect run_command("--help").stdout.contains("usage")
   })
+}
+
+test "--help gives the usage" with scenarios {
+  with_tool(() => { expect run_command("--help").stdout.contains("usage") })
 }
 
 test "a command's help is printed a line at a time, and isn't a mistake" with scenarios {
@@ -138,18 +141,14 @@ test "--out saves just what would be printed, to a free name, an empty file or a
   })
 }
 
-test "a rerun replaces the report, and another command finds the new one" with scenarios {
-  columns =
-    "x=zone,y=floor_m,z=top_m,dx=band_from_pct,dy=band_to_pct,density=tonnes,grade=grade_pct"
-  with_tool(() => {
-    expect run_command("{save_table} report.txt --csv") == CommandResult {}
-    expect run_command("{save_table} report.txt --bands 80") == CommandResult {}
-    expect run_command("{save_table} report.txt --csv") == CommandResult {}
-    outcome = run_command("import report.txt pit.qbm --columns {columns},dz=band_to_pct")
-    expect outcome.exit_code == 1 and outcome.stdout == "" and outcome.stderr.contains("line 2")
-    expect run_command("import report.txt pit.qbm --columns {columns},dz=tonnes")
-      == refusal(2, `--columns: dz and density can't share the column "tonnes"`)
-  })
+test "each rerun replaces the report, in either format" with scenarios {
+  with_tool(
+    () => for options in ["--csv", "--bands 80", "--csv"] {
+      command = "table beds.qbm --benches 6,15 {options}"
+      expect run_command("{command} --out report.txt") == CommandResult {}
+      expect read_file("report.txt") == run_command(command).stdout
+    }
+  )
 }
 
 test "--out changes no refusal, and a refusal leaves the file as it was" with scenarios {
@@ -169,8 +168,7 @@ test "--out changes no refusal, and a refusal leaves the file as it was" with sc
     expect outcome.exit_code == exit_code and outcome.stdout == "" and outcome.stderr.contains(word)
     expect outcome == run_command("table {arguments}")
     expect scenarios.read_file_bytes(name) == earlier
-    expect run_command("import new.txt pit.qbm")
-      == refusal(2, "\"new.txt\": no such file or folder")
+    expect read_file("new.txt") is none
   })
 }
 
@@ -204,14 +202,24 @@ test "--out makes no folder" with scenarios {
 }
 
 test "--out never replaces a model: its own, another or a corrupt one" with scenarios {
-  name = each("beds.qbm", "other.csv", "looped.qbm", "cut.qbm")
+  name = each("beds.qbm", "other.csv", "looped.qbm", "cut.qbm", "damaged.qbm")
   with_tool(() => {
     expect run_command("sample beds other.csv") == CommandResult {}
     expect run_command("sample looped looped.qbm") == CommandResult {}
     write_file("cut.qbm", "QBM1")
+    write_file("damaged.qbm", concat(["X".bytes, samples.model_bytes(:beds)[1..]]))
     earlier = scenarios.read_file_bytes(name)
     expect run_command("{save_table} {name}") == refusal(3, "{name}: {not_a_report}")
     expect scenarios.read_file_bytes(name) == earlier
+  })
+}
+
+test "--out leaves a CSV of blocks alone" with scenarios {
+  blocks = "{each("", ",,,,,,,\n")}{first_row}5,5,5,10,10,10,2.5,90\n"
+  with_tool(() => {
+    write_file("blocks.csv", blocks)
+    expect run_command("{save_table} blocks.csv --csv") == refusal(3, "blocks.csv: {not_a_report}")
+    expect read_file("blocks.csv") == blocks
   })
 }
 
@@ -422,8 +430,14 @@ test "bad blocks exit with 1, and leave no model" with scenarios {
   )
   with_blocks(rows, () => {
     expect run_command("import blocks.csv pit.qbm") == refusal(1, "blocks.csv: {message}")
-    expect run_command("table pit.qbm --benches 0,10")
-      == refusal(2, "\"pit.qbm\": no such file or folder")
+    expect read_file("pit.qbm") is none
+  })
+}
+
+test "blocks that can't be read exit with 2, and are named" with scenarios {
+  with_tool(() => {
+    expect run_command("import absent.csv pit.qbm")
+      == refusal(2, "\"absent.csv\": no such file or folder")
   })
 }
 
@@ -518,24 +532,13 @@ test "a ditto mark that swallows rows is refused, and leaves no model" with scen
   })
 }
 
-test "--out leaves the blocks alone, and a model whose first byte is damaged" with scenarios {
-  name = each("blocks.csv", "damaged.qbm")
-  with_blocks("5,5,5,10,10,10,2.5,90\n", () => {
-    expect run_command("import blocks.csv pit.qbm").exit_code == 0
-    model = scenarios.read_file_bytes("pit.qbm") else panic("it's just been imported")
-    write_file("damaged.qbm", concat(["X".bytes, model[1..]]))
-    earlier = scenarios.read_file_bytes(name)
-    expect run_command("table pit.qbm --benches 0,10 --csv --out {name}")
-      == refusal(3, "{name}: {not_a_report}")
-    expect scenarios.read_file_bytes(name) == earlier
-  })
-}
-
-test "half a swap of two columns exits with 2, and leaves no model" with scenarios {
+test "one column for two names, as in half a swap, exits with 2 and leaves no model"
+    with scenarios {
   (columns, message) = each(
     ("z=y", `y and z can't share the column "y"`),
     ("z=Y", `y and z can't share the column "y"`),
     ("grade=density", `density and grade can't share the column "density"`),
+    ("dz=tonnes,density=tonnes", `dz and density can't share the column "tonnes"`),
   )
   with_blocks("5,105,5,10,10,10,2.5,90\n", () => {
     expect run_command("import blocks.csv pit.qbm --columns {columns}")
@@ -549,6 +552,15 @@ test "a full swap still works, and so does one column for the sizes" with scenar
     write_file("pit.csv", "x,y,z,size,density,grade\n5,105,5,10,2.5,90\n")
     expect run_command("import pit.csv pit.qbm --columns z=y,y=z,dx=size,dy=size,dz=SIZE")
       == summary(["1", "0", "100 to 110", "10", "1", "2,500.000", "90.0000"])
+  })
+}
+
+test "every column may be renamed, and a refusal then gives both names" with scenarios {
+  columns = "x=a,y=b,z=c,dx=d,dy=e,dz=e,density=f,grade=g"
+  with_tool(() => {
+    write_file("pit.csv", "a,b,c,d,e,f,g\nabove,15,,0,100,4000.000,45.0000\n")
+    expect run_command("import pit.csv pit.qbm --columns {columns}")
+      == refusal(1, `pit.csv: line 2: column a (x): "above" isn't a plain decimal number`)
   })
 }
 
@@ -606,12 +618,9 @@ test "a spreadsheet's empty rows are skipped, even before the header" with scena
     ,,,,,,,,
 
     """
-  imported = summary(["3", "0", "0 to 10", "10", "22", "7,500.000", "80.0000"])
   with_tool(() => {
     write_file("pit.csv", text)
-    expect run_command("import pit.csv pit.qbm") == imported
-    expect run_command("table pit.qbm --benches 0,10 --csv --out pit.csv")
-      == refusal(3, "pit.csv: {not_a_report}")
-    expect run_command("import pit.csv again.qbm") == imported
+    expect run_command("import pit.csv pit.qbm")
+      == summary(["3", "0", "0 to 10", "10", "22", "7,500.000", "80.0000"])
   })
 }
