@@ -1,14 +1,11 @@
 import random
-
-const first_row = "x,y,z,dx,dy,dz,density,grade\n"
+import ./helpers { block_at, first_row }
 
 fn refusal(text: Str, renamed: Str? = none) -> Text {
   options = ReadOptions.parse(renamed, none)
   _ = read_blocks(text, options) catch e { return "{e.line}: {e.message}" }
   "accepted"
 }
-
-fn span(low: Coordinate, high: Coordinate) -> Span { Span { low, high } }
 
 test "an untidy export is read" {
   bytes = concat([
@@ -19,7 +16,7 @@ test "an untidy export is read" {
   ])
   list = read_blocks(bytes, ReadOptions.parse("x=xc,grade=CaCO3", "10"))
   expect list.blocks[0].region
-    == Region { x: span(6_200_000_000, 6_200_002_000), y: span(500, 3500), z: span(-4000, 0) }
+    == block_at((6_200_000_000, 6_200_002_000), (500, 3500), (-4000, 0)).region
   expect list.blocks.map(each => (each.line, each.rock.density, each.rock.grade))
     == [(4, 2346, 542_382), (6, 2500, 100_000)]
   expect list.filled_grade_count == 1

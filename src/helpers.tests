@@ -1,7 +1,9 @@
-// Makes blocks for other modules' tests.
+// Makes blocks, and CSVs of them, for other modules' tests.
 import random
 import ./block { Block, Coordinate, Region, Span }
 import ./rock { Rock }
+
+pub const first_row = "x,y,z,dx,dy,dz,density,grade\n"
 
 // Each pair is a block's two faces along one axis, in millimetres.
 pub fn block_at(x: (Int, Int), y: (Int, Int), z: (Int, Int), density: u16 = 2500) -> Block {

@@ -1,10 +1,22 @@
 // These tests run the real main on a simulated machine.
 import server/scenarios { CommandResult, read_file, run_command, start_command, write_file }
+import ./helpers { first_row }
 
-// Runs a test's commands on a machine that has the file beds.qbm.
-fn with_tool(scene: fn()) {
-  scenarios.run(main, autostart: false, () => {
+// Each of these runs a test's commands on a new machine.
+fn with_empty_disk(scene: fn()) { scenarios.run(main, autostart: false, scene) }
+
+// The machine has the sample `beds` in beds.qbm.
+fn with_beds(scene: fn()) {
+  with_empty_disk(() => {
     expect run_command("sample beds beds.qbm") == CommandResult {}
+    scene()
+  })
+}
+
+// The machine has this text in blocks.csv.
+fn with_blocks(text: Str, scene: fn()) {
+  with_empty_disk(() => {
+    write_file("blocks.csv", text)
     scene()
   })
 }
@@ -30,7 +42,7 @@ test "a table, worked by hand" with scenarios {
     Whole model  0 to 100  18,000.000    70.0000
 
     """
-  with_tool(() => {
+  with_beds(() => {
     expect run_command("table beds.qbm --benches -5,6,15") == CommandResult { stdout: expected }
   })
 }
@@ -46,7 +58,7 @@ test "the same rock in two bands, as CSV" with scenarios {
     below,,6,90,100,6000.000,90.0000
 
     """
-  with_tool(() => {
+  with_beds(() => {
     expect run_command("table beds.qbm --benches 6,15 --bands 90 --csv")
       == CommandResult { stdout: expected }
   })
@@ -58,7 +70,7 @@ test "a corrupt link gives its position, and no table" with scenarios {
     ("looped", "loop: this link leads back to byte 28, a cube that contains it"),
     ("out-of-range", "link out of range: there are no nodes at byte 4096"),
   )
-  with_tool(() => {
+  with_empty_disk(() => {
     expect run_command("sample {name} bad.qbm") == CommandResult {}
     expect run_command("table bad.qbm --benches 0,10")
       == refusal(1, "bad.qbm: byte 56 (0x38): {message}")
@@ -66,14 +78,14 @@ test "a corrupt link gives its position, and no table" with scenarios {
 }
 
 test "a file that isn't a model is refused at its first byte" with scenarios {
-  with_blocks("5,5,5,10,10,10,2.5,90\n", () => {
+  with_blocks("{first_row}5,5,5,10,10,10,2.5,90\n", () => {
     expect run_command("table blocks.csv --benches 0,10")
       == refusal(1, "blocks.csv: byte 0 (0x0): not a block model: it doesn't start with QBM1")
   })
 }
 
 test "mistakes in a table's command line exit with 2" with scenarios {
-  with_tool(() => {
+  with_beds(() => {
     expect run_command("table x --benches 0,1") == refusal(2, "\"x\": no such file or folder")
     expect run_command("table beds.qbm --benches 1,1") == refusal(2, "--benches has 1 twice")
     expect run_command("table beds.qbm") == refusal(2, "--benches is needed (see --help)")
@@ -82,7 +94,7 @@ test "mistakes in a table's command line exit with 2" with scenarios {
 }
 
 test "--help gives the usage" with scenarios {
-  with_tool(() => { expect run_command("--help").stdout.contains("usage") })
+  with_empty_disk(() => { expect run_command("--help").stdout.contains("usage") })
 }
 
 test "a command's help is printed a line at a time, and isn't a mistake" with scenarios {
@@ -92,13 +104,13 @@ test "a command's help is printed a line at a time, and isn't a mistake" with sc
       -h, --help
 
     """
-  with_tool(() => {
+  with_empty_disk(() => {
     expect run_command("sample --help") == CommandResult { stdout: expected }
   })
 }
 
 test "a reader that goes away ends the tool with 141" with scenarios {
-  with_tool(() => {
+  with_beds(() => {
     process = start_command("table beds.qbm --benches 0,10")
     process.close_output()
     expect process.wait_for_exit(1m) == 141
@@ -106,7 +118,7 @@ test "a reader that goes away ends the tool with 141" with scenarios {
 }
 
 test "a sample never replaces a file" with scenarios {
-  with_tool(() => {
+  with_empty_disk(() => {
     write_file("mine.qbm", "a year's drilling")
     expect run_command("sample beds mine.qbm") == refusal(3, "\"mine.qbm\": it already exists")
     expect read_file("mine.qbm") == "a year's drilling"
@@ -114,7 +126,7 @@ test "a sample never replaces a file" with scenarios {
 }
 
 test "a sample that can't be saved exits with 3, and leaves no file" with scenarios {
-  with_tool(() => {
+  with_empty_disk(() => {
     scenarios.set_disk_fault(:full)
     expect run_command("sample beds new.qbm") == refusal(3, "\"new.qbm\": the disk is full")
     expect read_file("new.qbm") is none
@@ -122,7 +134,7 @@ test "a sample that can't be saved exits with 3, and leaves no file" with scenar
 }
 
 test "of two samples saved to one name at once, just one is written" with scenarios {
-  with_tool(() => scenarios.check_concurrent("sample beds new.qbm", "sample looped new.qbm"))
+  with_empty_disk(() => scenarios.check_concurrent("sample beds new.qbm", "sample looped new.qbm"))
 }
 
 const save_table = "table beds.qbm --benches 6,15 --out"
@@ -134,7 +146,7 @@ test "--out saves just what would be printed, to a free name, an empty file or a
   command = "table beds.qbm --benches 6,15 {each("--bands 80", "--csv")}"
   name = each("report.txt", "report.csv", "report.qbm")
   earlier: Text? = each(none, "", "Bench (m)", "zone,floor_m,top_m,", last_report.repeat(1000))
-  with_tool(() => {
+  with_beds(() => {
     if earlier is some(text) { write_file(name, text) }
     expect run_command("{command} --out {name}") == CommandResult {}
     expect read_file(name) == run_command(command).stdout
@@ -142,7 +154,7 @@ test "--out saves just what would be printed, to a free name, an empty file or a
 }
 
 test "each rerun replaces the report, in either format" with scenarios {
-  with_tool(
+  with_beds(
     () => for options in ["--csv", "--bands 80", "--csv"] {
       command = "table beds.qbm --benches 6,15 {options}"
       expect run_command("{command} --out report.txt") == CommandResult {}
@@ -160,7 +172,7 @@ test "--out changes no refusal, and a refusal leaves the file as it was" with sc
     ("bad.qbm --benches 6,15", 1, "loop"),
   )
   name = each("new.txt", "old.txt", "absent/report.txt", "beds.qbm")
-  with_tool(() => {
+  with_beds(() => {
     expect run_command("sample looped bad.qbm") == CommandResult {}
     write_file("old.txt", last_report)
     earlier = scenarios.read_file_bytes(name)
@@ -179,14 +191,14 @@ test "a second --out, or one with no value, exits with 2" with scenarios {
     ("=", "--out: the path is empty"),
     (" --csv", "--out: for a file whose name looks like an option, write ./NAME"),
   )
-  with_tool(() => {
+  with_beds(() => {
     expect run_command("{save_table}{rest}") == refusal(2, "{message} (see --help)")
     expect read_file("a.txt") is none and read_file("b.txt") is none
   })
 }
 
 test "the help shows --out" with scenarios {
-  with_tool(() => {
+  with_empty_disk(() => {
     expect run_command("table --help").stdout.contains("--out FILE")
   })
 }
@@ -195,7 +207,7 @@ expect is_device_name(each("/dev/stdout", "//dev/fd/1", "/./dev/stderr", "/sys/x
 expect not is_device_name(each("dev/report", "/devon/report", "/home/dev/x", "/dev/shm/x", "/"))
 
 test "--out makes no folder" with scenarios {
-  with_tool(() => {
+  with_beds(() => {
     expect run_command("{save_table} absent/report.txt")
       == refusal(3, "\"absent/report.txt\": no such file or folder")
   })
@@ -203,7 +215,7 @@ test "--out makes no folder" with scenarios {
 
 test "--out never replaces a model: its own, another or a corrupt one" with scenarios {
   name = each("beds.qbm", "other.csv", "looped.qbm", "cut.qbm", "damaged.qbm")
-  with_tool(() => {
+  with_beds(() => {
     expect run_command("sample beds other.csv") == CommandResult {}
     expect run_command("sample looped looped.qbm") == CommandResult {}
     write_file("cut.qbm", "QBM1")
@@ -216,7 +228,7 @@ test "--out never replaces a model: its own, another or a corrupt one" with scen
 
 test "--out leaves a CSV of blocks alone" with scenarios {
   blocks = "{each("", ",,,,,,,\n")}{first_row}5,5,5,10,10,10,2.5,90\n"
-  with_tool(() => {
+  with_beds(() => {
     write_file("blocks.csv", blocks)
     expect run_command("{save_table} blocks.csv --csv") == refusal(3, "blocks.csv: {not_a_report}")
     expect read_file("blocks.csv") == blocks
@@ -235,7 +247,7 @@ test "--out leaves a file that only nearly starts as a report does" with scenari
     "\u{feff}zone,floor_m,top_m,",
     "\"zone\",\"floor_m\",\"top_m\",",
   )
-  with_tool(() => {
+  with_beds(() => {
     write_file("report.txt", text)
     expect run_command("{save_table} report.txt") == refusal(3, "report.txt: {not_a_report}")
     expect read_file("report.txt") == text
@@ -244,7 +256,7 @@ test "--out leaves a file that only nearly starts as a report does" with scenari
 
 test "a report that doesn't fit on the disk leaves the file as it was" with scenarios {
   earlier: Text? = each(none, last_report)
-  with_tool(() => {
+  with_beds(() => {
     if earlier is some(text) { write_file("report.txt", text) }
     scenarios.set_disk_fault(:full)
     expect run_command("{save_table} report.txt") == refusal(3, "\"report.txt\": the disk is full")
@@ -254,7 +266,7 @@ test "a report that doesn't fit on the disk leaves the file as it was" with scen
 
 test "a kill, a power cut or a failing disk never leaves part of a report" with scenarios {
   has_earlier = each(false, true)
-  with_tool(() => {
+  with_beds(() => {
     if has_earlier { write_file("report.txt", last_report) }
     scenarios.check_all_or_nothing("{save_table} report.txt")
   })
@@ -262,24 +274,14 @@ test "a kill, a power cut or a failing disk never leaves part of a report" with 
 
 test "of two reports saved to one name at once, one is left whole" with scenarios {
   command = "{save_table} report.txt"
-  with_tool(() => {
+  with_beds(() => {
     write_file("report.txt", last_report)
     scenarios.check_concurrent(command, "{command} --csv")
   })
 }
 
 test "a report doesn't replace a model that's made while it's being saved" with scenarios {
-  with_tool(() => scenarios.check_concurrent("{save_table} new.qbm", "sample beds new.qbm"))
-}
-
-const first_row = "x,y,z,dx,dy,dz,density,grade\n"
-
-// Runs a test's commands on a machine that has these rows in blocks.csv.
-fn with_blocks(rows: Str, scene: fn()) {
-  scenarios.run(main, autostart: false, () => {
-    write_file("blocks.csv", "{first_row}{rows}")
-    scene()
-  })
+  with_beds(() => scenarios.check_concurrent("{save_table} new.qbm", "sample beds new.qbm"))
 }
 
 fn summary(figures: [Str; 7]) -> CommandResult {
@@ -307,7 +309,7 @@ test "blocks are imported once, and their table is theirs" with scenarios {
     below,,101,80,100,260.000,90.0000
 
     """
-  with_blocks(rows, () => {
+  with_blocks("{first_row}{rows}", () => {
     expect run_command("import blocks.csv pit.qbm")
       == summary(["4", "0", "100 to 110", "5", "22", "3,875.000", "72.9032"])
     expect run_command("table pit.qbm --benches 101,107.5 --bands 80 --csv")
@@ -352,7 +354,7 @@ test "numbers with a sign or a bare point are imported, and their table is their
     Whole model  all        6,301.000    63.6407
 
     """
-  with_blocks(rows, () => {
+  with_blocks("{first_row}{rows}", () => {
     expect run_command("import blocks.csv pit.qbm")
       == summary(["4", "0", "-10 to 10", "10", "8", "6,301.000", "63.6407"])
     expect run_command("table pit.qbm --benches 2.5,-4,0 --bands 100,80,0")
@@ -371,9 +373,8 @@ test "an export with other headings and missing grades is imported" with scenari
     "",
   ]
   options = "--columns x=XC,y=yc,z=ZC,grade=CaCO3 --missing-grade 10"
-  with_tool(() => {
-    write_file("export.csv", lines.join("\r\n"))
-    expect run_command("import export.csv pit.qbm {options}")
+  with_blocks(lines.join("\r\n"), () => {
+    expect run_command("import blocks.csv pit.qbm {options}")
       == summary(["4", "2", "-4 to 2", "2", "15", "71.936", "33.0834"])
   })
 }
@@ -391,14 +392,14 @@ test "blocks of one rock share a cell, and so do air blocks and empty space" wit
     12.5,2.5,2.5,5,5,5,0,40
 
     """
-  with_blocks(rows, () => {
+  with_blocks("{first_row}{rows}", () => {
     expect run_command("import blocks.csv pit.qbm")
       == summary(["9", "0", "0 to 10", "5", "8", "2,500.000", "88.0000"])
   })
 }
 
 test "a model of air has no grade" with scenarios {
-  with_blocks("0,0,0,1,1,0.5,0,\n", () => {
+  with_blocks("{first_row}0,0,0,1,1,0.5,0,\n", () => {
     expect run_command("import blocks.csv pit.qbm")
       == summary(["1", "0", "-0.25 to 0.25", "0.5", "1", "0.000", "-"])
   })
@@ -428,14 +429,14 @@ test "bad blocks exit with 1, and leave no model" with scenarios {
       "on a grid of 10 m, the model would have its base more than 1,000 km from elevation 0",
     ),
   )
-  with_blocks(rows, () => {
+  with_blocks("{first_row}{rows}", () => {
     expect run_command("import blocks.csv pit.qbm") == refusal(1, "blocks.csv: {message}")
     expect read_file("pit.qbm") is none
   })
 }
 
 test "blocks that can't be read exit with 2, and are named" with scenarios {
-  with_tool(() => {
+  with_empty_disk(() => {
     expect run_command("import absent.csv pit.qbm")
       == refusal(2, "\"absent.csv\": no such file or folder")
   })
@@ -451,7 +452,7 @@ test "mistakes in an import's command line exit with 2, and leave no model" with
     "blocks.csv pit.qbm --missing-grade 101",
     "blocks.csv pit.qbm --missing-grade 1 --missing-grade 1",
   )
-  with_blocks("0,0,0,1,1,1,2,50", () => {
+  with_blocks("{first_row}0,0,0,1,1,1,2,50", () => {
     outcome = run_command("import {arguments}")
     expect outcome.exit_code == 2 and outcome.stdout == ""
     expect read_file("pit.qbm") is none
@@ -461,7 +462,7 @@ test "mistakes in an import's command line exit with 2, and leave no model" with
 test "--missing-grade and --bands refuse a percentage in the same words" with scenarios {
   word = each("100.0001", "-1", "1.00001", "ten")
   reason = "\"{word}\" isn't a percentage from 0 to 100, with up to 4 decimal places"
-  with_blocks("5,5,5,10,10,10,2.5,\n", () => {
+  with_blocks("{first_row}5,5,5,10,10,10,2.5,\n", () => {
     expect run_command("import blocks.csv pit.qbm --missing-grade {word}")
       == refusal(2, "--missing-grade: {reason}")
     expect run_command("table pit.qbm --benches 0,10 --bands {word}")
@@ -470,7 +471,7 @@ test "--missing-grade and --bands refuse a percentage in the same words" with sc
 }
 
 test "an import never replaces a file, not even its own blocks" with scenarios {
-  with_blocks("0,0,0,1,1,1,2,50", () => {
+  with_blocks("{first_row}0,0,0,1,1,1,2,50", () => {
     expect run_command("import blocks.csv blocks.csv")
       == refusal(3, "\"blocks.csv\": it already exists")
     expect read_file("blocks.csv") == "{first_row}0,0,0,1,1,1,2,50"
@@ -478,7 +479,7 @@ test "an import never replaces a file, not even its own blocks" with scenarios {
 }
 
 test "an import that can't be saved exits with 3, and leaves no file" with scenarios {
-  with_blocks("0,0,0,1,1,1,2,50", () => {
+  with_blocks("{first_row}0,0,0,1,1,1,2,50", () => {
     scenarios.set_disk_fault(:full)
     expect run_command("import blocks.csv pit.qbm") == refusal(3, "\"pit.qbm\": the disk is full")
     expect read_file("pit.qbm") is none
@@ -487,7 +488,10 @@ test "an import that can't be saved exits with 3, and leaves no file" with scena
 
 test "of two imports to one name at once, just one is written" with scenarios {
   command = "import blocks.csv pit.qbm --missing-grade"
-  with_blocks("0,0,0,1,1,1,2,", () => scenarios.check_concurrent("{command} 1", "{command} 2"))
+  with_blocks(
+    "{first_row}0,0,0,1,1,1,2,",
+    () => scenarios.check_concurrent("{command} 1", "{command} 2"),
+  )
 }
 
 test "a ditto mark that swallows rows is refused, and leaves no model" with scenarios {
@@ -524,10 +528,9 @@ test "a ditto mark that swallows rows is refused, and leaves no model" with scen
         """,
     ),
   )
-  with_tool(() => {
-    write_file("pit.csv", text)
-    expect run_command("import pit.csv pit.qbm")
-      == refusal(1, "pit.csv: line {line}: a quote may have swallowed rows")
+  with_blocks(text, () => {
+    expect run_command("import blocks.csv pit.qbm")
+      == refusal(1, "blocks.csv: line {line}: a quote may have swallowed rows")
     expect read_file("pit.qbm") is none
   })
 }
@@ -540,7 +543,7 @@ test "one column for two names, as in half a swap, exits with 2 and leaves no mo
     ("grade=density", `density and grade can't share the column "density"`),
     ("dz=tonnes,density=tonnes", `dz and density can't share the column "tonnes"`),
   )
-  with_blocks("5,105,5,10,10,10,2.5,90\n", () => {
+  with_blocks("{first_row}5,105,5,10,10,10,2.5,90\n", () => {
     expect run_command("import blocks.csv pit.qbm --columns {columns}")
       == refusal(2, "--columns: {message}")
     expect read_file("pit.qbm") is none
@@ -548,26 +551,24 @@ test "one column for two names, as in half a swap, exits with 2 and leaves no mo
 }
 
 test "a full swap still works, and so does one column for the sizes" with scenarios {
-  with_tool(() => {
-    write_file("pit.csv", "x,y,z,size,density,grade\n5,105,5,10,2.5,90\n")
-    expect run_command("import pit.csv pit.qbm --columns z=y,y=z,dx=size,dy=size,dz=SIZE")
+  with_blocks("x,y,z,size,density,grade\n5,105,5,10,2.5,90\n", () => {
+    expect run_command("import blocks.csv pit.qbm --columns z=y,y=z,dx=size,dy=size,dz=SIZE")
       == summary(["1", "0", "100 to 110", "10", "1", "2,500.000", "90.0000"])
   })
 }
 
 test "every column may be renamed, and a refusal then gives both names" with scenarios {
   columns = "x=a,y=b,z=c,dx=d,dy=e,dz=e,density=f,grade=g"
-  with_tool(() => {
-    write_file("pit.csv", "a,b,c,d,e,f,g\nabove,15,,0,100,4000.000,45.0000\n")
-    expect run_command("import pit.csv pit.qbm --columns {columns}")
-      == refusal(1, `pit.csv: line 2: column a (x): "above" isn't a plain decimal number`)
+  with_blocks("a,b,c,d,e,f,g\nabove,15,,0,100,4000.000,45.0000\n", () => {
+    expect run_command("import blocks.csv pit.qbm --columns {columns}")
+      == refusal(1, `blocks.csv: line 2: column a (x): "above" isn't a plain decimal number`)
   })
 }
 
 const cut_short = "has no line end, so the file may be cut short"
 
 test "a last line with no line end is imported, with a warning" with scenarios {
-  with_blocks("5,5,5,10,10,10,2.5,90\n15,5,5,10,10,10,2.5,8", () => {
+  with_blocks("{first_row}5,5,5,10,10,10,2.5,90\n15,5,5,10,10,10,2.5,8", () => {
     expect run_command("import blocks.csv pit.qbm") == CommandResult {
       ..summary(["2", "0", "0 to 10", "10", "8", "5,000.000", "49.0000"]),
       stderr: "quarry: blocks.csv: line 3 {cut_short}\n",
@@ -588,7 +589,7 @@ test "wherever a file is cut, it's refused or warned of, unless that's at a line
     "",
   ]
   whole = lines.join(line_end)
-  with_tool(
+  with_empty_disk(
     () => for size in 0..=whole.size {
       kept = whole[..size]
       write_file("pit.csv", kept)
@@ -618,9 +619,8 @@ test "a spreadsheet's empty rows are skipped, even before the header" with scena
     ,,,,,,,,
 
     """
-  with_tool(() => {
-    write_file("pit.csv", text)
-    expect run_command("import pit.csv pit.qbm")
+  with_blocks(text, () => {
+    expect run_command("import blocks.csv pit.qbm")
       == summary(["3", "0", "0 to 10", "10", "22", "7,500.000", "80.0000"])
   })
 }
