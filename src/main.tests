@@ -1,12 +1,13 @@
-// These tests run the real main on a simulated machine.
-import server/scenarios { CommandResult, read_file, run_command, start_command, write_file }
+// Helpers that run the real main on a simulated machine, and tests of what the commands share. Each
+// command's own tests are in a file such as table_command.tests, and --out's in out_file.tests.
+import server/scenarios { CommandResult, run_command, write_file }
 import ./helpers { first_row }
 
 // Each of these runs a test's commands on a new machine.
-fn with_empty_disk(scene: fn()) { scenarios.run(main, autostart: false, scene) }
+pub fn with_empty_disk(scene: fn()) { scenarios.run(main, autostart: false, scene) }
 
 // The machine has the sample `beds` in beds.qbm.
-fn with_beds(scene: fn()) {
+pub fn with_beds(scene: fn()) {
   with_empty_disk(() => {
     expect run_command("sample beds beds.qbm") == CommandResult {}
     scene()
@@ -14,83 +15,15 @@ fn with_beds(scene: fn()) {
 }
 
 // The machine has this text in blocks.csv.
-fn with_blocks(text: Str, scene: fn()) {
+pub fn with_blocks(text: Str, scene: fn()) {
   with_empty_disk(() => {
     write_file("blocks.csv", text)
     scene()
   })
 }
 
-fn refusal(exit_code: Int, message: Str) -> CommandResult {
+pub fn refusal(exit_code: Int, message: Str) -> CommandResult {
   CommandResult { exit_code, stderr: "quarry: {message}\n" }
-}
-
-test "a table, worked by hand" with scenarios {
-  expected = """
-    Bench (m)    Band (%)      Tonnes  Grade (%)
-
-    6 to 15      0 to 100   8,000.000    67.5000
-
-    -5 to 6      0 to 100   6,000.000    90.0000
-
-    All benches  0 to 100  14,000.000    77.1429
-
-    Above 15     0 to 100   4,000.000    45.0000
-
-    Below -5     0 to 100       0.000          -
-
-    Whole model  0 to 100  18,000.000    70.0000
-
-    """
-  with_beds(() => {
-    expect run_command("table beds.qbm --benches -5,6,15") == CommandResult { stdout: expected }
-  })
-}
-
-test "the same rock in two bands, as CSV" with scenarios {
-  expected = """
-    zone,floor_m,top_m,band_from_pct,band_to_pct,tonnes,grade_pct
-    above,15,,0,90,4000.000,45.0000
-    above,15,,90,100,0.000,
-    bench,6,15,0,90,4000.000,45.0000
-    bench,6,15,90,100,4000.000,90.0000
-    below,,6,0,90,0.000,
-    below,,6,90,100,6000.000,90.0000
-
-    """
-  with_beds(() => {
-    expect run_command("table beds.qbm --benches 6,15 --bands 90 --csv")
-      == CommandResult { stdout: expected }
-  })
-}
-
-test "a corrupt link gives its position, and no table" with scenarios {
-  (name, message) = each(
-    ("shared", "shared node: this link and the one at byte 28 both lead to byte 60"),
-    ("looped", "loop: this link leads back to byte 28, a cube that contains it"),
-    ("out-of-range", "link out of range: there are no nodes at byte 4096"),
-  )
-  with_empty_disk(() => {
-    expect run_command("sample {name} bad.qbm") == CommandResult {}
-    expect run_command("table bad.qbm --benches 0,10")
-      == refusal(1, "bad.qbm: byte 56 (0x38): {message}")
-  })
-}
-
-test "a file that isn't a model is refused at its first byte" with scenarios {
-  with_blocks("{first_row}5,5,5,10,10,10,2.5,90\n", () => {
-    expect run_command("table blocks.csv --benches 0,10")
-      == refusal(1, "blocks.csv: byte 0 (0x0): not a block model: it doesn't start with QBM1")
-  })
-}
-
-test "mistakes in a table's command line exit with 2" with scenarios {
-  with_beds(() => {
-    expect run_command("table x --benches 0,1") == refusal(2, "\"x\": no such file or folder")
-    expect run_command("table beds.qbm --benches 1,1") == refusal(2, "--benches has 1 twice")
-    expect run_command("table beds.qbm") == refusal(2, "--benches is needed (see --help)")
-    expect run_command("table beds.qbm --benches 0,1 --benches 2,3").exit_code == 2
-  })
 }
 
 test "--help gives the usage" with scenarios {
@@ -109,353 +42,9 @@ test "a command's help is printed a line at a time, and isn't a mistake" with sc
   })
 }
 
-test "a reader that goes away ends the tool with 141" with scenarios {
-  with_beds(() => {
-    process = start_command("table beds.qbm --benches 0,10")
-    process.close_output()
-    expect process.wait_for_exit(1m) == 141
-  })
-}
-
-test "a sample never replaces a file" with scenarios {
-  with_empty_disk(() => {
-    write_file("mine.qbm", "a year's drilling")
-    expect run_command("sample beds mine.qbm") == refusal(3, "\"mine.qbm\": it already exists")
-    expect read_file("mine.qbm") == "a year's drilling"
-  })
-}
-
-test "a sample that can't be saved exits with 3, and leaves no file" with scenarios {
-  with_empty_disk(() => {
-    scenarios.set_disk_fault(:full)
-    expect run_command("sample beds new.qbm") == refusal(3, "\"new.qbm\": the disk is full")
-    expect read_file("new.qbm") is none
-  })
-}
-
-test "of two samples saved to one name at once, just one is written" with scenarios {
-  with_empty_disk(() => scenarios.check_concurrent("sample beds new.qbm", "sample looped new.qbm"))
-}
-
-const save_table = "table beds.qbm --benches 6,15 --out"
-const not_a_report = "it isn't empty or an earlier report, so it's left alone"
-const last_report = "Bench (m) of the last good report"
-
-test "--out saves just what would be printed, to a free name, an empty file or a report"
-    with scenarios {
-  command = "table beds.qbm --benches 6,15 {each("--bands 80", "--csv")}"
-  name = each("report.txt", "report.csv", "report.qbm")
-  earlier: Text? = each(none, "", "Bench (m)", "zone,floor_m,top_m,", last_report.repeat(1000))
-  with_beds(() => {
-    if earlier is some(text) { write_file(name, text) }
-    expect run_command("{command} --out {name}") == CommandResult {}
-    expect read_file(name) == run_command(command).stdout
-  })
-}
-
-test "each rerun replaces the report, in either format" with scenarios {
-  with_beds(
-    () => for options in ["--csv", "--bands 80", "--csv"] {
-      command = "table beds.qbm --benches 6,15 {options}"
-      expect run_command("{command} --out report.txt") == CommandResult {}
-      expect read_file("report.txt") == run_command(command).stdout
-    }
-  )
-}
-
-test "--out changes no refusal, and a refusal leaves the file as it was" with scenarios {
-  (arguments, exit_code, word) = each(
-    ("beds.qbm --benches 6,l5", 2, "l5"),
-    ("beds.qbm --benches 6,15 --bands 101", 2, "101"),
-    ("beds.qbm", 2, "--benches"),
-    ("absent.qbm --benches 6,15", 2, "no such file"),
-    ("bad.qbm --benches 6,15", 1, "loop"),
-  )
-  name = each("new.txt", "old.txt", "absent/report.txt", "beds.qbm")
-  with_beds(() => {
-    expect run_command("sample looped bad.qbm") == CommandResult {}
-    write_file("old.txt", last_report)
-    earlier = scenarios.read_file_bytes(name)
-    outcome = run_command("table {arguments} --out {name}")
-    expect outcome.exit_code == exit_code and outcome.stdout == "" and outcome.stderr.contains(word)
-    expect outcome == run_command("table {arguments}")
-    expect scenarios.read_file_bytes(name) == earlier
-    expect read_file("new.txt") is none
-  })
-}
-
-test "a second --out, or one with no value, exits with 2" with scenarios {
-  (rest, message) = each(
-    (" a.txt --out b.txt", "--out was given twice"),
-    ("", "--out needs a value after it: FILE"),
-    ("=", "--out: the path is empty"),
-    (" --csv", "--out: for a file whose name looks like an option, write ./NAME"),
-  )
-  with_beds(() => {
-    expect run_command("{save_table}{rest}") == refusal(2, "{message} (see --help)")
-    expect read_file("a.txt") is none and read_file("b.txt") is none
-  })
-}
-
 test "the help shows --out" with scenarios {
   with_empty_disk(() => {
     expect run_command("table --help").stdout.contains("--out FILE")
-  })
-}
-
-expect is_device_name(each("/dev/stdout", "//dev/fd/1", "/./dev/stderr", "/sys/x"))
-expect not is_device_name(each("dev/report", "/devon/report", "/home/dev/x", "/dev/shm/x", "/"))
-
-test "--out makes no folder" with scenarios {
-  with_beds(() => {
-    expect run_command("{save_table} absent/report.txt")
-      == refusal(3, "\"absent/report.txt\": no such file or folder")
-  })
-}
-
-test "--out never replaces a model: its own, another or a corrupt one" with scenarios {
-  name = each("beds.qbm", "other.csv", "looped.qbm", "cut.qbm", "damaged.qbm")
-  with_beds(() => {
-    expect run_command("sample beds other.csv") == CommandResult {}
-    expect run_command("sample looped looped.qbm") == CommandResult {}
-    write_file("cut.qbm", "QBM1")
-    write_file("damaged.qbm", concat(["X".bytes, samples.model_bytes(:beds)[1..]]))
-    earlier = scenarios.read_file_bytes(name)
-    expect run_command("{save_table} {name}") == refusal(3, "{name}: {not_a_report}")
-    expect scenarios.read_file_bytes(name) == earlier
-  })
-}
-
-test "--out leaves a CSV of blocks alone" with scenarios {
-  blocks = "{each("", ",,,,,,,\n")}{first_row}5,5,5,10,10,10,2.5,90\n"
-  with_beds(() => {
-    write_file("blocks.csv", blocks)
-    expect run_command("{save_table} blocks.csv --csv") == refusal(3, "blocks.csv: {not_a_report}")
-    expect read_file("blocks.csv") == blocks
-  })
-}
-
-test "--out leaves a file that only nearly starts as a report does" with scenarios {
-  text = each(
-    "\n",
-    "QBM",
-    "Bench (m",
-    "bench (m)",
-    " Bench (m)",
-    "zone,floor_m,top_m",
-    "zone;floor_m;top_m;",
-    "\u{feff}zone,floor_m,top_m,",
-    "\"zone\",\"floor_m\",\"top_m\",",
-  )
-  with_beds(() => {
-    write_file("report.txt", text)
-    expect run_command("{save_table} report.txt") == refusal(3, "report.txt: {not_a_report}")
-    expect read_file("report.txt") == text
-  })
-}
-
-test "a report that doesn't fit on the disk leaves the file as it was" with scenarios {
-  earlier: Text? = each(none, last_report)
-  with_beds(() => {
-    if earlier is some(text) { write_file("report.txt", text) }
-    scenarios.set_disk_fault(:full)
-    expect run_command("{save_table} report.txt") == refusal(3, "\"report.txt\": the disk is full")
-    expect read_file("report.txt") == earlier
-  })
-}
-
-test "a kill, a power cut or a failing disk never leaves part of a report" with scenarios {
-  has_earlier = each(false, true)
-  with_beds(() => {
-    if has_earlier { write_file("report.txt", last_report) }
-    scenarios.check_all_or_nothing("{save_table} report.txt")
-  })
-}
-
-test "of two reports saved to one name at once, one is left whole" with scenarios {
-  command = "{save_table} report.txt"
-  with_beds(() => {
-    write_file("report.txt", last_report)
-    scenarios.check_concurrent(command, "{command} --csv")
-  })
-}
-
-test "a report doesn't replace a model that's made while it's being saved" with scenarios {
-  with_beds(() => scenarios.check_concurrent("{save_table} new.qbm", "sample beds new.qbm"))
-}
-
-fn summary(figures: [Str; 7]) -> CommandResult {
-  names = [
-    "Blocks", "Grades filled in", "Elevations (m)", "Grid (m)", "Cells", "Tonnes", "Grade (%)",
-  ]
-  CommandResult { stdout: List.filled_by(7, i => "{names[i]}: {figures[i]}\n").join("") }
-}
-
-test "blocks are imported once, and their table is theirs" with scenarios {
-  rows = """
-    500005,6200005,102.5,10,10,5,2.6,90
-    500015,6200005,102.5,10,10,5,2.4,60
-    500005,6200005,107.5,10,10,5,2.2,80
-    500012.5,6200002.5,107.5,5,5,5,2.2,20
-
-    """
-  expected = """
-    zone,floor_m,top_m,band_from_pct,band_to_pct,tonnes,grade_pct
-    above,107.5,,0,80,137.500,20.0000
-    above,107.5,,80,100,550.000,80.0000
-    bench,101,107.5,0,80,1097.500,54.9886
-    bench,101,107.5,80,100,1590.000,86.5409
-    below,,101,0,80,240.000,60.0000
-    below,,101,80,100,260.000,90.0000
-
-    """
-  with_blocks("{first_row}{rows}", () => {
-    expect run_command("import blocks.csv pit.qbm")
-      == summary(["4", "0", "100 to 110", "5", "22", "3,875.000", "72.9032"])
-    expect run_command("table pit.qbm --benches 101,107.5 --bands 80 --csv")
-      == CommandResult { stdout: expected }
-    expect run_command("import blocks.csv pit.qbm") == refusal(3, "\"pit.qbm\": it already exists")
-  })
-}
-
-test "numbers with a sign or a bare point are imported, and their table is theirs" with scenarios {
-  rows = """
-    +5,5.,-5,10,10,10,2.5,80
-    15,5,-5,10,10,10,2.0005,100
-    5,5,5,10,10,10,1.8,.5
-    15,5,5,10,10,10,0,
-
-    """
-  expected = """
-    Bench (m)    Band (%)      Tonnes  Grade (%)
-
-    0 to 2.5     0 to 80      450.000     0.5000
-    0 to 2.5     80 to 100      0.000          -
-    0 to 2.5     all          450.000     0.5000
-
-    -4 to 0      0 to 80        0.000          -
-    -4 to 0      80 to 100  1,800.400    88.8914
-    -4 to 0      all        1,800.400    88.8914
-
-    All benches  0 to 80      450.000     0.5000
-    All benches  80 to 100  1,800.400    88.8914
-    All benches  all        2,250.400    71.2162
-
-    Above 2.5    0 to 80    1,350.000     0.5000
-    Above 2.5    80 to 100      0.000          -
-    Above 2.5    all        1,350.000     0.5000
-
-    Below -4     0 to 80        0.000          -
-    Below -4     80 to 100  2,700.600    88.8914
-    Below -4     all        2,700.600    88.8914
-
-    Whole model  0 to 80    1,800.000     0.5000
-    Whole model  80 to 100  4,501.000    88.8914
-    Whole model  all        6,301.000    63.6407
-
-    """
-  with_blocks("{first_row}{rows}", () => {
-    expect run_command("import blocks.csv pit.qbm")
-      == summary(["4", "0", "-10 to 10", "10", "8", "6,301.000", "63.6407"])
-    expect run_command("table pit.qbm --benches 2.5,-4,0 --bands 100,80,0")
-      == CommandResult { stdout: expected }
-  })
-}
-
-test "an export with other headings and missing grades is imported" with scenarios {
-  lines = [
-    "\u{feff}Rock,CaCO3,Grade,ZC,YC,XC,dX,dY,dZ,Density",
-    `"marl, grey",54.23815,n/a,-1.99999999,1,1,2,2,4,2.3455`,
-    "",
-    "shale,-99,n/a,-3,1,3,2,2,2, 2.5 ",
-    `"soil ""A""",,n/a,-1,1,3,2,2,2,"1.8"`,
-    "air,-99,n/a,1,1,1,2,2,2,0",
-    "",
-  ]
-  options = "--columns x=XC,y=yc,z=ZC,grade=CaCO3 --missing-grade 10"
-  with_blocks(lines.join("\r\n"), () => {
-    expect run_command("import blocks.csv pit.qbm {options}")
-      == summary(["4", "2", "-4 to 2", "2", "15", "71.936", "33.0834"])
-  })
-}
-
-test "blocks of one rock share a cell, and so do air blocks and empty space" with scenarios {
-  rows = """
-    7.5,2.5,2.5,5,5,5,2.5,88
-    7.5,2.5,7.5,5,5,5,2.5,88
-    7.5,7.5,2.5,5,5,5,2.5,88.0
-    7.5,7.5,7.5,5,5,5,2.5,88.0
-    2.5,2.5,2.5,5,5,5,2.5,88
-    2.5,2.5,7.5,5,5,5,2.5,88
-    2.5,7.5,2.5,5,5,5,2.5,88.0
-    2.5,7.5,7.5,5,5,5,2.5,88.0
-    12.5,2.5,2.5,5,5,5,0,40
-
-    """
-  with_blocks("{first_row}{rows}", () => {
-    expect run_command("import blocks.csv pit.qbm")
-      == summary(["9", "0", "0 to 10", "5", "8", "2,500.000", "88.0000"])
-  })
-}
-
-test "a model of air has no grade" with scenarios {
-  with_blocks("{first_row}0,0,0,1,1,0.5,0,\n", () => {
-    expect run_command("import blocks.csv pit.qbm")
-      == summary(["1", "0", "-0.25 to 0.25", "0.5", "1", "0.000", "-"])
-  })
-}
-
-test "bad blocks exit with 1, and leave no model" with scenarios {
-  (rows, message) = each(
-    (
-      "5,5,5,10,10,10,2.5,90\n\n15,5,5,10,10,10,2.5,-99\n",
-      `line 4: column grade: "-99" is a missing grade, which --missing-grade can fill in`,
-    ),
-    (
-      "5,5,5,10,10,10,2.5,90\n15,5,5,10,10,10,2.5,80\n7.5,7.5,12,5,5,5,2.5,70\n",
-      "the blocks on line 2 and line 4 overlap",
-    ),
-    ("\n", "there are no blocks"),
-    (
-      "5,5,5,10,10,10,2.5,90\n15.001,5,5,10,10,10,2.5,90\n",
-      "on a grid of 0.001 m, the model would have more than 50 million cells",
-    ),
-    (
-      "500005,6200005,5,10,10,10,2.5,90\n5,5,5,10,10,10,0,\n",
-      "on a grid of 10 m, the model would have an edge of more than 1,000 km",
-    ),
-    (
-      "5,5,6200005,10,10,10,2.5,90\n",
-      "on a grid of 10 m, the model would have its base more than 1,000 km from elevation 0",
-    ),
-  )
-  with_blocks("{first_row}{rows}", () => {
-    expect run_command("import blocks.csv pit.qbm") == refusal(1, "blocks.csv: {message}")
-    expect read_file("pit.qbm") is none
-  })
-}
-
-test "blocks that can't be read exit with 2, and are named" with scenarios {
-  with_empty_disk(() => {
-    expect run_command("import absent.csv pit.qbm")
-      == refusal(2, "\"absent.csv\": no such file or folder")
-  })
-}
-
-test "mistakes in an import's command line exit with 2, and leave no model" with scenarios {
-  arguments = each(
-    "absent.csv pit.qbm",
-    "blocks.csv",
-    "blocks.csv pit.qbm --columns east=x",
-    "blocks.csv pit.qbm --columns x=x,x=x",
-    "blocks.csv pit.qbm --columns x=x --columns y=y",
-    "blocks.csv pit.qbm --missing-grade 101",
-    "blocks.csv pit.qbm --missing-grade 1 --missing-grade 1",
-  )
-  with_blocks("{first_row}0,0,0,1,1,1,2,50", () => {
-    outcome = run_command("import {arguments}")
-    expect outcome.exit_code == 2 and outcome.stdout == ""
-    expect read_file("pit.qbm") is none
   })
 }
 
@@ -467,160 +56,5 @@ test "--missing-grade and --bands refuse a percentage in the same words" with sc
       == refusal(2, "--missing-grade: {reason}")
     expect run_command("table pit.qbm --benches 0,10 --bands {word}")
       == refusal(2, "--bands: {reason}")
-  })
-}
-
-test "an import never replaces a file, not even its own blocks" with scenarios {
-  with_blocks("{first_row}0,0,0,1,1,1,2,50", () => {
-    expect run_command("import blocks.csv blocks.csv")
-      == refusal(3, "\"blocks.csv\": it already exists")
-    expect read_file("blocks.csv") == "{first_row}0,0,0,1,1,1,2,50"
-  })
-}
-
-test "an import that can't be saved exits with 3, and leaves no file" with scenarios {
-  with_blocks("{first_row}0,0,0,1,1,1,2,50", () => {
-    scenarios.set_disk_fault(:full)
-    expect run_command("import blocks.csv pit.qbm") == refusal(3, "\"pit.qbm\": the disk is full")
-    expect read_file("pit.qbm") is none
-  })
-}
-
-test "of two imports to one name at once, just one is written" with scenarios {
-  command = "import blocks.csv pit.qbm --missing-grade"
-  with_blocks(
-    "{first_row}0,0,0,1,1,1,2,",
-    () => scenarios.check_concurrent("{command} 1", "{command} 2"),
-  )
-}
-
-test "a ditto mark that swallows rows is refused, and leaves no model" with scenarios {
-  (line, text) = each(
-    (
-      2,
-      """
-        x,y,z,dx,dy,dz,density,grade,rock
-        5,5,5,10,10,10,2.5,90,"
-        15,5,5,10,10,10,2.5,90,marl
-        25,5,5,10,10,10,2.5,90,core 6"
-
-        """,
-    ),
-    (
-      4,
-      """
-        rock,x,y,z,dx,dy,dz,density,grade
-        marl,5,5,5,10,10,10,2.5,90
-        ,,,,,,,,
-        ",15,5,5,10,10,10,2.5,80
-        ",25,5,5,10,10,10,2.5,70
-
-        """,
-    ),
-    (
-      3,
-      """
-        x,y,z,dx,dy,dz,density,grade,rock,age,hole
-        5,5,5,10,10,10,2.5,90,marl,old,6
-        15,5,5,10,10,10,2.5,90,marl,",7
-        25,5,5,10,10,10,2.5,90,",","
-
-        """,
-    ),
-  )
-  with_blocks(text, () => {
-    expect run_command("import blocks.csv pit.qbm")
-      == refusal(1, "blocks.csv: line {line}: a quote may have swallowed rows")
-    expect read_file("pit.qbm") is none
-  })
-}
-
-test "one column for two names, as in half a swap, exits with 2 and leaves no model"
-    with scenarios {
-  (columns, message) = each(
-    ("z=y", `y and z can't share the column "y"`),
-    ("z=Y", `y and z can't share the column "y"`),
-    ("grade=density", `density and grade can't share the column "density"`),
-    ("dz=tonnes,density=tonnes", `dz and density can't share the column "tonnes"`),
-  )
-  with_blocks("{first_row}5,105,5,10,10,10,2.5,90\n", () => {
-    expect run_command("import blocks.csv pit.qbm --columns {columns}")
-      == refusal(2, "--columns: {message}")
-    expect read_file("pit.qbm") is none
-  })
-}
-
-test "a full swap still works, and so does one column for the sizes" with scenarios {
-  with_blocks("x,y,z,size,density,grade\n5,105,5,10,2.5,90\n", () => {
-    expect run_command("import blocks.csv pit.qbm --columns z=y,y=z,dx=size,dy=size,dz=SIZE")
-      == summary(["1", "0", "100 to 110", "10", "1", "2,500.000", "90.0000"])
-  })
-}
-
-test "every column may be renamed, and a refusal then gives both names" with scenarios {
-  columns = "x=a,y=b,z=c,dx=d,dy=e,dz=e,density=f,grade=g"
-  with_blocks("a,b,c,d,e,f,g\nabove,15,,0,100,4000.000,45.0000\n", () => {
-    expect run_command("import blocks.csv pit.qbm --columns {columns}")
-      == refusal(1, `blocks.csv: line 2: column a (x): "above" isn't a plain decimal number`)
-  })
-}
-
-const cut_short = "has no line end, so the file may be cut short"
-
-test "a last line with no line end is imported, with a warning" with scenarios {
-  with_blocks("{first_row}5,5,5,10,10,10,2.5,90\n15,5,5,10,10,10,2.5,8", () => {
-    expect run_command("import blocks.csv pit.qbm") == CommandResult {
-      ..summary(["2", "0", "0 to 10", "10", "8", "5,000.000", "49.0000"]),
-      stderr: "quarry: blocks.csv: line 3 {cut_short}\n",
-    }
-  })
-}
-
-test "wherever a file is cut, it's refused or warned of, unless that's at a line end"
-    with scenarios {
-  line_end = each("\n", "\r\n")
-  lines = [
-    "x,y,z,dx,dy,dz,rock,density,grade",
-    `1,1,1,2,2,2,"wet`,
-    `clay",2.5,80`,
-    "",
-    "3,1,1,2,2,2,marl,2.5,70.5",
-    "  ",
-    "",
-  ]
-  whole = lines.join(line_end)
-  with_empty_disk(
-    () => for size in 0..=whole.size {
-      kept = whole[..size]
-      write_file("pit.csv", kept)
-      outcome = run_command("import pit.csv {size}.qbm --missing-grade 10")
-      if outcome.exit_code != 0 {
-        expect outcome.exit_code == 1
-          and size < whole.size
-          and not outcome.stderr.contains(cut_short)
-      } else if kept.ends_with("\n") {
-        expect outcome.stderr == ""
-      } else {
-        expect outcome.stderr == "quarry: pit.csv: line {kept.lines().size} {cut_short}\n"
-      }
-    }
-  )
-}
-
-test "a spreadsheet's empty rows are skipped, even before the header" with scenarios {
-  text = """
-    ,,,,,,,,
-    x,y,z,dx,dy,dz,density,grade,rock
-    5,5,5,10,10,10,2.5,90,"holes 1,2,3,4,
-    5,6,7,8"
-    , ,""
-    15,5,5,10,10,10,2.5,80,"holes 1,2,3,4,5,6,7,8,9"
-    25,5,5,10,10,10,2.5,70,core 6"
-    ,,,,,,,,
-
-    """
-  with_blocks(text, () => {
-    expect run_command("import blocks.csv pit.qbm")
-      == summary(["3", "0", "0 to 10", "10", "22", "7,500.000", "80.0000"])
   })
 }
