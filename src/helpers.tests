@@ -4,6 +4,8 @@ import ./block { Block, Coordinate, Region, Span }
 import ./rock { Rock }
 
 pub const first_row = "x,y,z,dx,dy,dz,density,grade\n"
+pub const with_rock = "x,y,z,dx,dy,dz,density,grade,rock"
+pub const numbers = "0,0,0,1,1,1,2,5"  // One good block, without its line end.
 
 // Each pair is a block's two faces along one axis, in millimetres.
 pub fn block_at(x: (Int, Int), y: (Int, Int), z: (Int, Int), density: u16 = 2500) -> Block {
