@@ -3,9 +3,9 @@ import csv
 import ./block { Block, Coordinate, Region, Span }
 import ./columns { BadOption, Column, Header, Headings }
 import ./numeral { Numeral }
-import ./plan { Percent }
 import ./rock { Grade, Rock, air }
 import ./stray_quotes
+import ./units { Percent }
 
 // This keeps a face in millimetres, and the distance between two, inside an Int.
 const metres_limit = 1_000_000_000_000_000

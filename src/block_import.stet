@@ -8,10 +8,11 @@ import ./model_file { ModelFile }
 import ./node_rules
 import ./octree
 import ./overlap
-import ./plan { Plan, metres_text }
+import ./plan { Plan }
 import ./report
 import ./rock { Cell }
 import ./tally { tally }
+import ./units { metres_text }
 import ./writer
 
 const max_cells = 50_000_000

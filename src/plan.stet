@@ -1,9 +1,7 @@
 // The benches and grade bands that the planner asks for.
 import ./cuts { Cuts }
 import ./rock { pure_grade }
-
-pub type Metres = Decimal(3)   // Its units are millimetres.
-pub type Percent = Decimal(4)  // Its units are parts per million.
+import ./units { Metres, Percent, metres_text, percent_text }
 
 // Elevations are in millimetres, and cut-offs in parts per million.
 pub data Plan { elevations: Cuts, cutoffs: Cuts }
@@ -115,14 +113,6 @@ pub fn Plan.band_limits(self, band: Int) -> (Int, Int) {
   }
 
   (@cutoffs.points.get(band - 1) else 0, @cutoffs.points.get(band) else pure_grade)
-}
-
-pub fn metres_text(millimetres: Int) -> Text {
-  Metres.units(millimetres).text().without_trailing_zeros()
-}
-
-pub fn percent_text(parts_per_million: Int) -> Text {
-  Percent.units(parts_per_million).text().without_trailing_zeros()
 }
 
 // The rest is for the claims.

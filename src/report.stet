@@ -1,9 +1,10 @@
 // Lays out a tally for the planner to read. Totals are added up exactly, and rounded only here.
 import csv
 import unicode
-import ./plan { Percent, Plan, metres_text, percent_text }
+import ./plan { Plan }
 import ./rock { Amount, max_mass }
 import ./tally { is_tally, total_mass }
+import ./units { Percent, metres_text, percent_text }
 
 const micrograms_per_kilogram = 1_000_000_000
 
