@@ -1,11 +1,11 @@
 // Reads a CSV of blocks, and rounds each one to the model's units.
 import csv
 import ./block { Block, Coordinate, Region, Span }
-import ./columns { BadOption, Column, Header, Headings }
+import ./columns { Column, Header, Headings }
 import ./numeral { Numeral }
+import ./options { parse_grade }
 import ./rock { Grade, Rock, air }
 import ./stray_quotes
-import ./units { Percent }
 
 // This keeps a face in millimetres, and the distance between two, inside an Int.
 const metres_limit = 1_000_000_000_000_000
@@ -23,13 +23,7 @@ type Row { line: Size, fields: [Text], header: Header, headings: read Headings }
 pub fn ReadOptions.parse(renamed: Str?, missing_grade: Str?) -> ReadOptions {
   headings = Headings.parse(renamed)
   word = missing_grade else return ReadOptions { headings, missing_grade: none }
-  if Percent.read(word.trim()) is some(percent) and Grade.of(percent.units) is some(grade) {
-    return ReadOptions { headings, missing_grade: grade }
-  }
-
-  fail BadOption {
-    message: "--missing-grade: \"{word}\" isn't a percentage from 0 to 100, with up to 4 decimal places",
-  }
+  ReadOptions { headings, missing_grade: parse_grade("--missing-grade", word) }
 }
 
 pub fn read_blocks(bytes: [u8], options: ReadOptions) -> BlockList {

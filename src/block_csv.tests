@@ -1,4 +1,5 @@
 import ./helpers { block_at, first_row, numbers, with_rock }
+import ./options { BadOption }
 
 pub fn refusal(text: Str, renamed: Str? = none) -> Text {
   options = ReadOptions.parse(renamed, none)

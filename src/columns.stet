@@ -1,5 +1,6 @@
 // The columns that a CSV of blocks needs, the headings that they go by, and where they are.
 import unicode
+import ./options { BadOption }
 
 pub type Column = x | y | z | dx | dy | dz | density | grade
 
@@ -20,8 +21,6 @@ pub type Headings { renamed: List<(Column, Text)> }
 // notes, which are ignored.
 pub data Header { field_count: Size, positions: [Size; 8] }
   where positions.all(at => at < field_count)
-
-pub data BadOption { message: Text }
 
 // `option` is the value of --columns, such as x=XC,grade=CaCO3.
 pub fn Headings.parse(option: Str?) -> Headings {

@@ -1,5 +1,6 @@
 // The benches and grade bands that the planner asks for.
 import ./cuts { Cuts }
+import ./options { BadOption, parse_grade }
 import ./rock { pure_grade }
 import ./units { Metres, Percent, metres_text, percent_text }
 
@@ -7,8 +8,6 @@ import ./units { Metres, Percent, metres_text, percent_text }
 pub data Plan { elevations: Cuts, cutoffs: Cuts }
 
 pub spec fn Plan.has_bench(self) -> Bool { @elevations.points.size >= 2 }
-
-pub data BadPlan { message: Text }
 
 // Each argument is a list of numbers with commas between them, in any order.
 pub fn Plan.parse(benches: Str, bands: Str) -> Plan {
@@ -43,7 +42,7 @@ fn parse_elevations(words: [Str]) -> Cuts {
       points.count(point => point == z) == words[..at].count(done => is_elevation(done, z))
     }
 
-    metres = Metres.read(word.trim()) else fail BadPlan {
+    metres = Metres.read(word.trim()) else fail BadOption {
       message: "--benches: \"{word}\" isn't an elevation in metres, with up to 3 decimal places",
     }
 
@@ -51,11 +50,13 @@ fn parse_elevations(words: [Str]) -> Cuts {
   }
 
   if points.size < 2 {
-    fail BadPlan { message: "--benches needs at least two elevations, a bench's floor and its top" }
+    fail BadOption {
+      message: "--benches needs at least two elevations, a bench's floor and its top",
+    }
   }
 
   Cuts(points) catch e {
-    fail BadPlan { message: "--benches has {metres_text(e.point)} twice" }
+    fail BadOption { message: "--benches has {metres_text(e.point)} twice" }
   }
 }
 
@@ -78,18 +79,13 @@ fn parse_cutoffs(words: [Str]) -> Cuts {
       points.count(point => point == grade) == words[..at].count(done => is_cutoff(done, grade))
     }
 
-    if Percent.read(word.trim()) is some(percent) and 0 <= percent <= 100 {
-      // The bands always run from 0 to 100%, so naming either end cuts nothing.
-      if 0 < percent < 100 { points.push(percent.units) }
-    } else {
-      fail BadPlan {
-        message: "--bands: \"{word}\" isn't a percentage from 0 to 100, with up to 4 decimal places",
-      }
-    }
+    // The bands always run from 0 to 100%, so naming either end cuts nothing.
+    cutoff = parse_grade("--bands", word)
+    if 0 < cutoff < pure_grade { points.push(cutoff) }
   }
 
   Cuts(points) catch e {
-    fail BadPlan { message: "--bands has {percent_text(e.point)} twice" }
+    fail BadOption { message: "--bands has {percent_text(e.point)} twice" }
   }
 }
 

@@ -40,7 +40,7 @@ test "any elevations and cut-offs read back from the way that they're printed" (
   benches = elevations.map(metres_text).join(",")
   bands = cutoffs.map(cutoff => "{percent_text(cutoff)},").join("") + "100"
   if elevations.size < 2 {
-    expect Plan.parse(benches, bands) fails BadPlan { .. }
+    expect Plan.parse(benches, bands) fails BadOption { .. }
     return
   }
 
