@@ -2,23 +2,18 @@
 import ./block { Block }
 import ./block_csv { BlockList, ReadOptions }
 import ./block_tree
-import ./cuts { Cuts }
 import ./grid { Fit }
 import ./model_file { ModelFile }
 import ./node_rules
 import ./octree
 import ./overlap
-import ./plan { Plan }
 import ./report
 import ./rock { Cell }
-import ./tally { tally }
+import ./tally
 import ./units { metres_text }
 import ./writer
 
 const max_cells = 50_000_000
-
-// It has one layer and one band.
-const whole_model = Plan { elevations: Cuts([]), cutoffs: Cuts([]) }
 
 pub data Imported { model: List<u8>, summary: Text }
 pub data BadBlocks { message: Text }
@@ -87,15 +82,15 @@ fn read_back(model: [u8]) -> List<Cell> {
 fn summary(list: BlockList, fit: Fit, cells: [Cell]) -> Text {
   proved require rock.fit_in_largest_cube(cells)
 
-  total = tally(cells, whole_model)[0][0]
+  (tonnes, grade) = report.figures(tally.all_rock(cells))
   """
     Blocks: {list.blocks.size}
     Grades filled in: {list.filled_grade_count}
     Elevations (m): {metres_text(fit.bounds.z.low)} to {metres_text(fit.bounds.z.high)}
     Grid (m): {metres_text(fit.frame.smallest_edge)}
     Cells: {cells.size}
-    Tonnes: {report.tonnes_text(total).with_commas()}
-    Grade (%): {report.grade_text(total) else "-"}
+    Tonnes: {tonnes}
+    Grade (%): {grade}
 
     """
 }

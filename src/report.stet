@@ -218,7 +218,15 @@ fn row(name: Str, band: Str, amount: Amount) -> List<Text> {
   claim never panics
   claim shows(result, name, band, amount.mass, amount.mineral)
 
-  [name, band, tonnes_text(amount).with_commas(), grade_text(amount) else "-"]
+  (tonnes, grade) = figures(amount)
+  [name, band, tonnes, grade]
+}
+
+// Returns the tonnes and the grade as a person reads them, in the table or an import's summary.
+pub fn figures(amount: Amount) -> (Text, Text) {
+  proved require amount.is_up_to(max_mass)
+
+  (tonnes_text(amount).with_commas(), grade_text(amount) else "-")
 }
 
 fn layer_name(plan: Plan, layer: Int) -> Text {
@@ -242,7 +250,7 @@ fn band_name(plan: Plan, band: Size) -> Text {
 }
 
 // This is to the nearest kilogram. The largest model has too many of those for a Decimal.
-pub fn tonnes_text(amount: Amount) -> Text {
+fn tonnes_text(amount: Amount) -> Text {
   proved require amount.is_up_to(max_mass)
   claim never panics
   claim result == rounded_tonnes(amount.mass)
@@ -251,7 +259,7 @@ pub fn tonnes_text(amount: Amount) -> Text {
   "{kilograms / 1000}.{Int(kilograms % 1000).zero_pad(3)}"
 }
 
-pub fn grade_text(amount: Amount) -> Text? {
+fn grade_text(amount: Amount) -> Text? {
   proved require amount.is_up_to(max_mass)
   claim never panics
   claim (result is none) == (amount.mass == 0)

@@ -4,6 +4,9 @@ import ./cuts { Cuts }
 import ./plan { Plan }
 import ./rock { Amount, Cell, fit_in_largest_cube, max_mass, volume }
 
+// With no elevations and no cut-offs, it has one layer and one band.
+const undivided = Plan { elevations: Cuts([]), cutoffs: Cuts([]) }
+
 // Returns the rock in each band and layer, as `result[band][layer]`.
 pub fn tally(cells: [Cell], plan: Plan) -> List<List<Amount>> {
   proved require fit_in_largest_cube(cells)
@@ -53,6 +56,14 @@ pub fn tally(cells: [Cell], plan: Plan) -> List<List<Amount>> {
   }
 
   bands
+}
+
+// Returns the total of the cells, whatever their elevations and grades.
+pub fn all_rock(cells: [Cell]) -> Amount {
+  proved require fit_in_largest_cube(cells)
+  claim result.is_up_to(max_mass)
+
+  tally(cells, undivided)[0][0]  // That's the only band's only layer.
 }
 
 // Adds a cell to the layers that it reaches into, from its bottom up.
