@@ -1,7 +1,7 @@
 // Checks all of a file's links, including those that the root doesn't lead to. octree.stet's search
 // can't see those, so it calls this before it blames a node for being unreachable.
 import ./fault { Fault, Problem }
-import ./model_file { ModelFile }
+import ./model_file { ModelFile, parent_of_link }
 import ./node_rules { has_link_fault, holder, is_chain, is_loop }
 
 pub fn check_all(file: ModelFile) {
@@ -110,8 +110,7 @@ fn climb(file: ModelFile, incoming: [u32?], start: u32, edit climbed_from: List<
     proof loop_goes_on(file, incoming, parent)
     climbed_from[parent] = start
     link = incoming[parent] else return
-    if link == 0 { return }  // That's the header's.
-    parent = (Int(link) - 1) / 8
+    parent = parent_of_link(link) else return
     spec trail = [Int(link)] + trail
   }
 

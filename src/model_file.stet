@@ -1,7 +1,8 @@
 // Checks a model file's header, and reads its links and leaves by number.
 //
-// Nodes are numbered in the file's order, so the parents come first. So are links: link 0 is the
-// header's link to the root, and each parent's eight follow it without a gap.
+// Nodes are numbered in the file's order, so the parents come first. So are links: the header's
+// link to the root is first, and each parent's eight follow it without a gap. Other modules' code
+// only knows that through `root_link`, `child_link` and `parent_of_link`.
 //
 // The claims here use FORMAT.md's own numbers, so that they don't share a slip in the constants.
 
@@ -10,6 +11,16 @@ import ./header_rules
 import ./layout { Base, Frame, Levels, header_size, leaf_size, link_size, parent_size }
 import ./node_rules
 import ./rock { Edge, Grade, Rock, max_edge }
+
+pub const root_link = 0
+
+// Returns the parent's link to its child in this octant, from 0 to 7.
+pub fn child_link(parent: Int, octant: Int) -> Int { 1 + 8 * parent + octant }
+
+// Returns the parent that a link is in, or none for the header's link to the root.
+pub fn parent_of_link(link: Int) -> Int? {
+  if link == root_link { none } else { (link - 1) / 8 }
+}
 
 pub type ModelFile {
   pub readonly bytes: [u8],

@@ -27,6 +27,13 @@ test "what was written is read back" {
   expect file.rock(7) == stone
 }
 
+test "each parent's eight links follow the root's" {
+  expect parent_of_link(root_link) is none
+  expect [child_link(0, 0), child_link(0, 7), child_link(1, 0)] == [1, 8, 9]
+  parent = each(0..3)
+  expect parent_of_link(child_link(parent, each(0..8))) == parent
+}
+
 test "only a node's first byte names it" {
   bytes = sound_file()
   file = ModelFile(bytes)

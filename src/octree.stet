@@ -4,7 +4,7 @@ part proofs/octree
 
 import ./fault { Fault, Problem }
 import ./link_check
-import ./model_file { ModelFile }
+import ./model_file { ModelFile, child_link, parent_of_link, root_link }
 import ./node_rules {
   bottom_at_end, closes_loop, edge_at_end, has_fault, has_link_fault, holder, is_chain, is_loop,
   is_path, is_path_to,
@@ -119,7 +119,7 @@ fn visit_nodes(file: ModelFile) -> List<Visit> {
 
   frame = file.frame
   var visits = List.filled(file.node_count(), Visit.unreached)
-  follow(file, Cube { link: 0, bottom: i32(frame.base), edge: frame.edge() }, edit visits)
+  follow(file, Cube { link: root_link, bottom: i32(frame.base), edge: frame.edge() }, edit visits)
 
   for level in reverse 0..frame.levels {
     // The parents that wait to be divided are all of one size, and none is left after the last
@@ -219,7 +219,7 @@ fn divide(file: ModelFile, parent: Int, cube: Cube, edit visits: List<Visit>) {
 
     edge = cube.edge / 2
     bottom = if octant < 4 { cube.bottom } else { cube.bottom + i32(edge) }
-    follow(file, Cube { link: u32(1 + 8 * parent + octant), bottom, edge }, edit visits)
+    follow(file, Cube { link: u32(child_link(parent, octant)), bottom, edge }, edit visits)
   }
 
   // The children take the parent's place, so the volume of the whole cubes doesn't change.
@@ -268,8 +268,9 @@ fn find_shortcut(file: ModelFile, visits: [Visit]) -> Fault? {
   proved require is_partial_tree(file, visits)
   claim if result is some(fault) { has_link_fault(file, fault) }
 
-  for link in 1..file.link_count() {
-    if visits[(link - 1) / 8] is not :unreached { continue }
+  for link in 0..file.link_count() {
+    parent = parent_of_link(link) else continue
+    if visits[parent] is not :unreached { continue }
     target = file.target(link)
     if file.node_at(target) is some(node) and visits[node].cube() is some(cube) {
       problem = Problem.shared_node(target, file.link_offset(link))
@@ -289,13 +290,12 @@ fn is_within(file: ModelFile, cube: Cube, node: Int, visits: [Visit]) -> Bool {
 
   var inner = cube
   spec var links: [Int] = [Int(cube.link)]  // The chain from `inner` down to the cube.
-  while inner.link > 0 {
+  while parent_of_link(inner.link) is some(parent) {
     decreases max_edge - inner.edge
     invariant fits_holder(file, visits, inner)
     invariant 0 < links.size <= inner.edge and is_chain(file, links)
     invariant links[0] == inner.link and links[links.size - 1] == cube.link
 
-    parent = (Int(inner.link) - 1) / 8
     if parent == node { return true }
     inner = visits[parent].cube() else panic("only a reached parent's links are followed")
     spec links = [Int(inner.link)] + links
