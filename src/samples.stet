@@ -1,6 +1,6 @@
 // Sample models, both sound and corrupt.
 import ./layout { Frame }
-import ./rock { Grade, Rock }
+import ./rock { Grade, Rock, air }
 import ./writer { Children, Node }
 
 pub type Sample = beds | hill | shared | looped | out_of_range
@@ -31,11 +31,21 @@ fn beds_with_last_link(target: u32) -> List<u8> {
 // A 256 m cube of 4 m cells, on elevation 40.
 const hill_frame = Frame { base: 40_000, smallest_edge: 4000, levels: 6 }
 
+// In metres. The summit is over the middle of the cube, so it's half an edge from each side.
+const hill_base = hill_frame.base / 1000
+const hill_cell_edge = Int(hill_frame.smallest_edge) / 1000
+const side_to_summit = Int(hill_frame.edge()) / 1000 / 2
+
+// Returns the metres from the cube's corner to the middle of a smallest cell, along one axis.
+fn middle_of(cell: Int) -> Int { hill_cell_edge * cell + hill_cell_edge / 2 }
+
 // Returns the cube with this lowest corner and edge, which are counted in smallest cells. It's only
 // divided where its rock varies.
 fn hill_node(x: Int, y: Int, z: Int, edge: Int) -> Node {
   if edge == 1 {
-    return :leaf(hill_rock(4 * x - 126, 4 * y - 126, 4 * z + 42))
+    east = middle_of(x) - side_to_summit
+    north = middle_of(y) - side_to_summit
+    return :leaf(hill_rock(east, north, hill_base + middle_of(z)))
   }
 
   half = edge / 2
@@ -52,7 +62,7 @@ fn hill_node(x: Int, y: Int, z: Int, edge: Int) -> Node {
 fn hill_rock(east: Int, north: Int, elevation: Int) -> Rock {
   depth = 180 - (east * east + north * north) / 400 - elevation
   above_middle = elevation - (120 - east / 5)
-  if depth < 0 { return Rock { density: 0, grade: 0 } }
+  if depth < 0 { return air }
   if depth < 5 { return Rock { density: 1800, grade: 50_000 } }
   if above_middle > 25 { return Rock { density: 2300, grade: 550_000 } }
   if above_middle < -25 { return Rock { density: 2450, grade: 150_000 } }
