@@ -145,7 +145,6 @@ fn main() -> u8 {
   // The five samples depend on no input, and the tests make them all. The writer is only tested
   // too, so `read_back` panics if an imported model isn't sound.
   claim never panics except [
-    samples.hill_node,
     samples.hill_rock,
     samples.beds_with_last_link,
     block_import.read_back,
