@@ -14,13 +14,14 @@
    nothing else. A run that's refused, or that can't write the whole report, leaves FILE as it was,
    or absent if it was absent.
 7. `table` accepts every model that `import` saves. For any benches and bands, that model's table is
-   exactly what its blocks give, once their faces, densities and grades are rounded. No rock is lost,
-   counted twice or moved.
+   exactly what its blocks give, once their faces, densities and grades are rounded. No rock is
+   lost, counted twice or moved.
 8. A stray quote never makes a block vanish from an import that succeeds, so long as the block's row
-   has as many fields as the header, as that's read. A swallowed row with too few fields may pass for
-   a note, since nothing tells it from a real one. To keep this rule, even a sound row is refused if
-   its lines could be read as two blocks, and so is a header that could hold a block, though no one
-   field has a row's worth of commas. Inside quotes, a CR with no LF counts as a line break for this.
+   has as many fields as the header, as that's read. A swallowed row with too few fields may pass
+   for a note, since nothing tells it from a real one. To keep this rule, even a sound row is
+   refused if its lines could be read as two blocks, and so is a header that could hold a block,
+   though no one field has a row's worth of commas. Inside quotes, a CR with no LF counts as a line
+   break for this.
 
 ## Other rules
 
@@ -53,9 +54,9 @@
   centre or a size of 10^15 m or more is out of range.
 - A density or a grade is judged after it's rounded. A grade of 100.00004 is 100, one of -0.00005 is
   0 and not missing, and a density of -0.0005 is air.
-- Spaces around a value are dropped, inside or outside any quotes. An ignored column may be repeated,
-  and may hold text that isn't UTF-8, or a quote, as in `6" core`. A quoted field that isn't closed
-  or has text after it, and a CR with no LF, are refused with 1.
+- Spaces around a value are dropped, inside or outside any quotes. An ignored column may be
+  repeated, and may hold text that isn't UTF-8, or a quote, as in `6" core`. A quoted field that
+  isn't closed or has text after it, and a CR with no LF, are refused with 1.
 - A row with a line break inside quotes is named by the line that it starts on.
 - In an empty row, tabs, no-break spaces and line breaks inside quotes count as spaces.
 - Both sides of `=` in `--columns` may be in any letter case. If several pairs of names share a
